@@ -1,0 +1,47 @@
+// The ground: a near paddock in the west, fresh pasture in the east, and a fence with one gate
+// between them. x grows to the east and y to the south.
+//
+// Places are whole millimeters, so that which side of a fence something is on is never a matter of
+// rounding. Directions and distances, which only steer, are floats in meters.
+import vectors { Vec2 }
+
+pub const meter = 1000
+pub const width = 80 * meter
+pub const height = 42 * meter
+pub const fence_x = 58 * meter
+pub const gate_north = 18 * meter
+pub const gate_south = 24 * meter
+
+pub type Vector = Vec2<F64>
+pub type X = Int where 0 <= it < width
+pub type Y = Int where 0 <= it < height
+pub data Spot { x: X, y: Y }
+
+// Returns the spot this many meters from the northwest corner, or the nearest that's in the field.
+pub fn at(x: F64, y: F64) -> Spot { Spot { x: 0, y: 0 }.moved(Vector { x, y }) }
+
+// Returns the unit vector that's this many radians clockwise from east.
+pub fn direction(angle: F64) -> Vector { Vector { x: angle.cos(), y: angle.sin() } }
+
+pub fn Spot.is_beyond_gate(self) -> Bool { @x >= fence_x }
+
+pub fn Spot.offset_to(self, other: Spot) -> Vector {
+  Vector { x: F64(other.x - @x), y: F64(other.y - @y) } / F64(meter)
+}
+
+pub fn Spot.distance_to(self, other: Spot) -> F64 { @offset_to(other).length() }
+
+// Returns a unit vector, or zero if the two spots are the same.
+pub fn Spot.direction_to(self, other: Spot) -> Vector { @offset_to(other).normalize_or_zero() }
+
+// The boundary of the field stops whatever moves against it.
+pub fn Spot.moved(self, offset: Vector) -> Spot {
+  Spot {
+    x: (F64(@x) + offset.x * F64(meter)).round().to_int_clamped(0, width - 1),
+    y: (F64(@y) + offset.y * F64(meter)).round().to_int_clamped(0, height - 1),
+  }
+}
+
+expect at(1.0, 2.0).distance_to(at(4.0, 6.0)) == 5.0
+expect at(-3.0, 99.0) == Spot { x: 0, y: height - 1 }
+expect at(58.0, 0.0).is_beyond_gate() and not at(57.999, 0.0).is_beyond_gate()

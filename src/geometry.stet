@@ -1,0 +1,60 @@
+// Exact tests on lines and triangles.
+import ./field { Spot }
+
+// This is positive on one side of the line from a to b, negative on the other, and 0 on it.
+fn side(a: Spot, b: Spot, spot: Spot) -> Int {
+  (b.x - a.x) * (spot.y - a.y) - (b.y - a.y) * (spot.x - a.x)
+}
+
+fn are_on_one_side(a: Spot, b: Spot, c: Spot, d: Spot) -> Bool {
+  (side(a, b, c) > 0 and side(a, b, d) > 0) or (side(a, b, c) < 0 and side(a, b, d) < 0)
+}
+
+fn ranges_overlap(a: Int, b: Int, c: Int, d: Int) -> Bool {
+  min(a, b) <= max(c, d) and min(c, d) <= max(a, b)
+}
+
+// Whether the segment from a to b crosses or touches the one from c to d.
+pub fn segments_meet(a: Spot, b: Spot, c: Spot, d: Spot) -> Bool {
+  ranges_overlap(a.x, b.x, c.x, d.x)
+    and ranges_overlap(a.y, b.y, c.y, d.y)
+    and not are_on_one_side(a, b, c, d)
+    and not are_on_one_side(c, d, a, b)
+}
+
+// No crossing is missed: the segments meet if the point that's s/n of the way along the first is
+// also t/n of the way along the second.
+pub proof fn a_shared_point_is_found(a: Spot, b: Spot, c: Spot, d: Spot, s: Int, t: Int, n: Int) {
+  require n > 0 and 0 <= s <= n and 0 <= t <= n
+  require a.x * (n - s) + b.x * s == c.x * (n - t) + d.x * t
+  require a.y * (n - s) + b.y * s == c.y * (n - t) + d.y * t
+
+  claim segments_meet(a, b, c, d)
+
+  // The shared point is on each line, and its side is a weighted average of the other's two ends'.
+  prove side(a, b, c) * (n - t) + side(a, b, d) * t == 0
+  prove side(c, d, a) * (n - s) + side(c, d, b) * s == 0
+
+  equal_averages(0, 0, side(a, b, c), side(a, b, d), s, t, n)
+  equal_averages(side(c, d, a), side(c, d, b), 0, 0, s, t, n)
+  equal_averages(a.x, b.x, c.x, d.x, s, t, n)
+  equal_averages(a.y, b.y, c.y, d.y, s, t, n)
+}
+
+proof fn equal_averages(a: Int, b: Int, c: Int, d: Int, s: Int, t: Int, n: Int) {
+  require n > 0 and 0 <= s <= n and 0 <= t <= n
+  require a * (n - s) + b * s == c * (n - t) + d * t
+
+  claim ranges_overlap(a, b, c, d)
+}
+
+// Whether the spot is inside the triangle or on its edge. The triangle may be flat.
+pub fn is_in_triangle(spot: Spot, a: Spot, b: Spot, c: Spot) -> Bool {
+  is_inside = are_on_one_side(a, b, c, spot)
+    and are_on_one_side(b, c, a, spot)
+    and are_on_one_side(c, a, b, spot)
+  is_inside
+    or segments_meet(a, b, spot, spot)
+    or segments_meet(b, c, spot, spot)
+    or segments_meet(c, a, spot, spot)
+}
