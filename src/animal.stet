@@ -1,0 +1,48 @@
+// One animal, and what it can see.
+import ./field { Spot, Vector }
+
+// The blind spot reaches 30 degrees to each side of the tail. This is the cosine of that.
+const blind_spot_edge = 0.8660254037844386
+
+// Cattle pay no attention to companions that are further off than this many meters.
+const companion_range = 12.0
+
+pub data Animal {
+  id: Size,
+  spot: Spot,
+  heading: Vector,   // a unit vector
+  speed: F64 = 0.0,  // in meters a second
+}
+
+// Where something is, from an animal's point of view.
+pub type Bearing = ahead_of_shoulder | behind_shoulder | blind_spot
+
+// All that an animal knows of riders and other cattle. Only `look` can make one.
+pub type Sight { pub readonly riders: List<Spot>, pub readonly cattle: List<Animal> }
+
+pub fn Animal.bearing_of(self, spot: Spot) -> Bearing {
+  offset = @spot.offset_to(spot)
+  ahead = offset.dot(@heading)
+  if ahead >= 0.0 { return :ahead_of_shoulder }
+  if -ahead > blind_spot_edge * offset.length() { :blind_spot } else { :behind_shoulder }
+}
+
+pub fn Animal.can_see(self, spot: Spot) -> Bool { @bearing_of(spot) is not :blind_spot }
+
+fn Animal.notices(self, other: Animal) -> Bool {
+  other.id != @id and @spot.distance_to(other.spot) <= companion_range and @can_see(other.spot)
+}
+
+pub fn Animal.look(self, riders: [Spot], cattle: [Animal]) -> Sight {
+  claim every rider in result.riders { riders.has(rider) and @can_see(rider) }
+  claim every rider in riders {
+    if @can_see(rider) { result.riders.has(rider) }
+  }
+
+  claim every other in result.cattle { @can_see(other.spot) }
+
+  Sight {
+    riders: riders.filter(rider => @can_see(rider)),
+    cattle: cattle.filter(other => @notices(other)),
+  }
+}
