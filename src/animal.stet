@@ -12,7 +12,10 @@ pub data Animal {
   spot: Spot,
   heading: Vector,   // a unit vector
   speed: F64 = 0.0,  // in meters a second
+  turning_back: Turn? = none,
 }
+
+pub data Turn { heading: Vector, ticks_left: Size }
 
 // Where something is, from an animal's point of view.
 pub type Bearing = ahead_of_shoulder | behind_shoulder | blind_spot

@@ -12,6 +12,10 @@ pub const fence_x = 58 * meter
 pub const gate_north = 18 * meter
 pub const gate_south = 24 * meter
 
+// Everything in the field moves once in each tick.
+pub const ticks_per_second = 10
+pub const tick_seconds = 1.0 / F64(ticks_per_second)
+
 pub type Vector = Vec2<F64>
 pub type X = Int where 0 <= it < width
 pub type Y = Int where 0 <= it < height
@@ -33,6 +37,10 @@ pub fn Spot.distance_to(self, other: Spot) -> F64 { @offset_to(other).length() }
 
 // Returns a unit vector, or zero if the two spots are the same.
 pub fn Spot.direction_to(self, other: Spot) -> Vector { @offset_to(other).normalize_or_zero() }
+
+pub fn Spot.is_on_boundary(self) -> Bool {
+  @x == 0 or @y == 0 or @x == width - 1 or @y == height - 1
+}
 
 // The boundary of the field stops whatever moves against it.
 pub fn Spot.moved(self, offset: Vector) -> Spot {

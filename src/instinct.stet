@@ -1,0 +1,102 @@
+// What an animal does about what it sees. Each instinct gives an urge, which is a velocity in
+// meters a second, and the animal follows their sum.
+import ./animal { Animal, Sight, Turn }
+import ./fences { Fences }
+import ./field { Spot, Vector, direction }
+import ./gait
+
+// An animal's personal space. A rider who's further off than this many meters doesn't move it.
+pub const flight_zone = 11.0
+
+const turn_ticks = 14
+
+// Returns the animal a tick later. `whim`, from -1 to 1, is which way it feels like wandering.
+pub fn next(animal: Animal, riders: [Spot], cattle: [Animal], fences: Fences, whim: F64) -> Animal {
+  react(animal, animal.look(riders, cattle), fences, whim)
+}
+
+pub proof fn an_unseen_rider_changes_nothing(
+  animal: Animal,
+  before: [Spot],
+  unseen: Spot,
+  after: [Spot],
+  cattle: [Animal],
+  fences: Fences,
+  whim: F64,
+) {
+  require not animal.can_see(unseen)
+  require before.size + after.size < Size.max_items()
+
+  claim identical(
+    next(animal, before + [unseen] + after, cattle, fences, whim),
+    next(animal, before + after, cattle, fences, whim),
+  )
+}
+
+pub proof fn an_unseen_animal_changes_nothing(
+  animal: Animal,
+  riders: [Spot],
+  before: [Animal],
+  unseen: Animal,
+  after: [Animal],
+  fences: Fences,
+  whim: F64,
+) {
+  require not animal.can_see(unseen.spot)
+  require before.size + after.size < Size.max_items()
+
+  claim identical(
+    next(animal, riders, before + [unseen] + after, fences, whim),
+    next(animal, riders, before + after, fences, whim),
+  )
+}
+
+fn react(before: Animal, sight: Sight, fences: Fences, whim: F64) -> Animal {
+  claim result.id == before.id
+  claim result.spot == before.spot or fences.allow(before.spot, result.spot)
+
+  var animal = before
+  animal.turning_back = turn_back(animal, sight)
+  gait.walk(edit animal, urge(animal, sight, whim), fences)
+  animal
+}
+
+fn urge(animal: Animal, sight: Sight, whim: F64) -> Vector {
+  if animal.turning_back is some(turn) { return turn.heading }
+  yield_to_riders(animal, sight) + graze(animal, whim)
+}
+
+// This rises from 0 at the edge of the flight zone to 1 at the animal itself.
+fn pressure(animal: Animal, rider: Spot) -> F64 {
+  max(1.0 - animal.spot.distance_to(rider) / flight_zone, 0.0)
+}
+
+// An animal finishes a turn once it has begun one. Otherwise it would stop as soon as the rider had
+// slipped behind its shoulder, and walk on past him.
+fn turn_back(animal: Animal, sight: Sight) -> Turn? {
+  if animal.turning_back is some(turn) and turn.ticks_left > 0 {
+    return Turn { ..turn, ticks_left: turn.ticks_left - 1 }
+  }
+
+  rider = try sight.riders.min_by(spot => animal.spot.distance_to(spot))
+  if pressure(animal, rider) == 0.0 or animal.bearing_of(rider) is not :ahead_of_shoulder {
+    return none
+  }
+
+  back = rider.direction_to(animal.spot) * 0.5 - animal.heading
+  Turn { heading: back.normalize_or_zero(), ticks_left: turn_ticks }
+}
+
+fn yield_to_riders(animal: Animal, sight: Sight) -> Vector {
+  var total = Vector.zero()
+  for rider in sight.riders {
+    force = pressure(animal, rider)
+    if force > 0.0 and animal.bearing_of(rider) is :behind_shoulder {
+      total += (animal.heading + rider.direction_to(animal.spot) * 0.25) * (0.5 + force)
+    }
+  }
+
+  total
+}
+
+fn graze(animal: Animal, whim: F64) -> Vector { animal.heading.rotate(direction(whim)) * 0.08 }

@@ -1,0 +1,48 @@
+import ./field { at }
+
+const east = Vector { x: 1.0, y: 0.0 }
+
+fn cow_at(x: F64, y: F64) -> Animal { Animal { id: 0, spot: at(x, y), heading: east } }
+
+// Returns the spot at this distance from an animal, and at this angle from its heading.
+fn beside(animal: Animal, meters: F64, degrees: Int) -> Spot {
+  animal.spot.moved(animal.heading.rotate(direction(F64(degrees).to_radians())) * meters)
+}
+
+// Lets one animal move, while all else stands still.
+fn after_ticks(ticks: Int, start: Animal, riders: [Spot], cattle: [Animal]) -> Animal {
+  var animal = start
+  for _ in 0..ticks { animal = next(animal, riders, cattle, Fences.new(), 0.0) }
+  animal
+}
+
+test "a rider behind the shoulder sends an animal forward" {
+  cow = cow_at(25.0, 20.0)
+  rider = beside(cow, each(5.0, 8.0, 10.0), each(92, 110, 130, 145) * each(-1, 1))
+  moved = after_ticks(15, cow, [rider], [])
+  expect moved.spot.x > after_ticks(15, cow, [], []).spot.x + 100 and moved.heading.x > 0.5
+}
+
+test "a rider ahead of the shoulder turns an animal back" {
+  cow = Animal { ..cow_at(25.0, 20.0), speed: each(0.0, 1.0) }
+  rider = beside(cow, each(5.0, 8.0, 10.0), each(0, 30, 60, 88) * each(-1, 1))
+  moved = after_ticks(25, cow, [rider], [])
+  expect moved.spot.x < cow.spot.x and moved.heading.x < -0.5
+}
+
+test "a rider in the blind spot or outside the flight zone is ignored" {
+  cow = cow_at(25.0, 20.0)
+  rider =
+    each(beside(cow, 2.0, 180), beside(cow, 6.0, 155), beside(cow, 12.0, 0), beside(cow, 12.0, 120))
+  expect after_ticks(20, cow, [rider], []) == after_ticks(20, cow, [], [])
+}
+
+test "an animal that's pressed against the fence walks along it" {
+  cow = cow_at(57.5, 5.0)
+  var moved = cow
+  for _ in 0..40 {
+    moved = after_ticks(1, moved, [beside(moved, 6.0, -130)], [])
+  }
+
+  expect not moved.spot.is_beyond_gate() and moved.spot.y > cow.spot.y + 1000
+}
