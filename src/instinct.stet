@@ -8,6 +8,10 @@ import ./gait
 // An animal's personal space. A rider who's further off than this many meters doesn't move it.
 pub const flight_zone = 11.0
 
+// These are in meters, from one animal to another.
+const elbow_room = 1.6
+const following_range = 7.0
+
 const turn_ticks = 14
 
 // Returns the animal a tick later. `whim`, from -1 to 1, is which way it feels like wandering.
@@ -63,7 +67,11 @@ fn react(before: Animal, sight: Sight, fences: Fences, whim: F64) -> Animal {
 
 fn urge(animal: Animal, sight: Sight, whim: F64) -> Vector {
   if animal.turning_back is some(turn) { return turn.heading }
-  yield_to_riders(animal, sight) + graze(animal, whim)
+  yield_to_riders(animal, sight)
+    + follow(animal, sight)
+    + keep_company(animal, sight)
+    + keep_apart(animal, sight)
+    + graze(animal, whim)
 }
 
 // This rises from 0 at the edge of the flight zone to 1 at the animal itself.
@@ -93,6 +101,41 @@ fn yield_to_riders(animal: Animal, sight: Sight) -> Vector {
     force = pressure(animal, rider)
     if force > 0.0 and animal.bearing_of(rider) is :behind_shoulder {
       total += (animal.heading + rider.direction_to(animal.spot) * 0.25) * (0.5 + force)
+    }
+  }
+
+  total
+}
+
+// An animal goes after companions who are walking away from it, a little more slowly than they do.
+// So a movement spreads back through the herd, and dies out unless a rider keeps it up.
+fn follow(animal: Animal, sight: Sight) -> Vector {
+  var total = Vector.zero(), weight = 0.3
+  for other in sight.cattle {
+    if animal.spot.distance_to(other.spot) > following_range { continue }
+    toward = animal.spot.direction_to(other.spot)
+    if toward.dot(other.heading) < 0.0 { continue }
+    total += other.heading.mix(toward, 0.3) * other.speed * other.speed
+    weight += other.speed
+  }
+
+  total / weight * 0.9
+}
+
+// An animal that's left by itself ambles toward the nearest companion.
+fn keep_company(animal: Animal, sight: Sight) -> Vector {
+  nearest =
+    sight.cattle.min_by(other => animal.spot.distance_to(other.spot)) else return Vector.zero()
+  if animal.spot.distance_to(nearest.spot) < 2.0 * elbow_room { return Vector.zero() }
+  animal.spot.direction_to(nearest.spot) * 0.3
+}
+
+fn keep_apart(animal: Animal, sight: Sight) -> Vector {
+  var total = Vector.zero()
+  for other in sight.cattle {
+    closeness = 1.0 - animal.spot.distance_to(other.spot) / elbow_room
+    if closeness > 0.0 {
+      total += other.spot.direction_to(animal.spot) * closeness * 1.5
     }
   }
 

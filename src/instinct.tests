@@ -46,3 +46,21 @@ test "an animal that's pressed against the fence walks along it" {
 
   expect not moved.spot.is_beyond_gate() and moved.spot.y > cow.spot.y + 1000
 }
+
+fn walking(x: F64, y: F64, degrees: F64) -> Animal {
+  Animal { id: 1, spot: at(x, y), heading: direction(degrees.to_radians()), speed: 1.0 }
+}
+
+test "an animal follows a companion that it sees, and not one in its blind spot" {
+  cow = cow_at(25.0, 20.0)
+  expect after_ticks(30, cow, [], [walking(25.0, 23.0, 90.0)]).spot.y > cow.spot.y + 1000
+  expect after_ticks(30, cow, [], [walking(22.0, 20.0, 180.0)]) == after_ticks(30, cow, [], [])
+}
+
+test "an animal moves off from a close neighbor, and toward a distant one" {
+  cow = cow_at(25.0, 20.0)
+  close = Animal { ..cow_at(25.0, 20.5), id: 1 }
+  distant = Animal { ..cow_at(25.0, 30.0), id: 1 }
+  expect after_ticks(50, cow, [], [close]).spot.distance_to(close.spot) > 1.0
+  expect after_ticks(100, cow, [], [distant]).spot.distance_to(distant.spot) < 8.0
+}
