@@ -1,0 +1,64 @@
+// All the cattle, and the tally of those beyond the gate.
+import math { tau }
+import random { Rng }
+import ./animal { Animal }
+import ./fences { Fences, Wing }
+import ./field { Spot, at, direction, fence_x, gate_north, gate_south }
+import ./geometry { segments_meet }
+import ./instinct
+
+pub const head_count = 200
+
+pub type Herd { pub readonly cattle: List<Animal> }
+
+// Returns a herd that's grazing in the middle of the near paddock.
+pub fn Herd.new(edit rng: Rng) -> Herd {
+  var cattle = List<Animal>()
+  for id in 0..head_count {
+    // A sunflower's spiral spreads them evenly, and a little scatter hides the pattern.
+    offset = direction(F64(id) * 2.39996) * F64(id).sqrt() + direction(rng.float() * tau) * 0.4
+    cattle.push(Animal {
+      id,
+      spot: at(31.0, 21.0).moved(offset),
+      heading: direction(rng.float() * tau),
+    })
+  }
+
+  Herd { cattle }
+}
+
+// This is counted afresh each time, so an animal that turns back can't leave it wrong.
+pub fn Herd.tally(self) -> Size {
+  claim result == @cattle.count(animal => animal.spot.x >= fence_x)
+
+  @cattle.count(animal => animal.spot.is_beyond_gate())
+}
+
+// Moves every animal at once: each sees the others as they were before this tick.
+pub fn Herd.tick(edit self, riders: [Spot], fences: Fences, edit rng: Rng) {
+  claim @cattle.size == (old @cattle).size
+  claim every i in 0..@cattle.size { is_fair_step((old @cattle)[i], @cattle[i], fences) }
+
+  var moved = List<Animal>()
+  for done, animal in @cattle {
+    invariant moved.size == done
+    invariant every i in 0..done { is_fair_step(@cattle[i], moved[i], fences) }
+
+    moved.push(instinct.next(animal, riders, @cattle, fences, rng.float() * 2.0 - 1.0))
+  }
+
+  @cattle = moved
+}
+
+// It's the same animal, it has changed sides only between the gateposts, and it has crossed no
+// wing.
+spec fn is_fair_step(before: Animal, after: Animal, fences: Fences) -> Bool {
+  (from, to) = (before.spot, after.spot)
+  kept_its_side = (from.x < fence_x) == (to.x < fence_x)
+  is_in_gateway = gate_north < from.y < gate_south and gate_north < to.y < gate_south
+  missed_wings = every wing: Wing {
+    not segments_meet(from, to, wing.gatepost(), fences.tip(wing))
+  }
+
+  after.id == before.id and (kept_its_side or is_in_gateway) and (from == to or missed_wings)
+}
