@@ -1,4 +1,5 @@
 // One animal, and what it can see.
+import ./fences { Fences }
 import ./field { Spot, Vector }
 
 // The blind spot reaches 30 degrees to each side of the tail. This is the cosine of that.
@@ -7,13 +8,22 @@ const blind_spot_edge = 0.8660254037844386
 // Cattle pay no attention to companions that are further off than this many meters.
 const companion_range = 12.0
 
+// A cow is separated from a calf that's further off than this many meters.
+const calf_range = 5.0
+
 pub data Animal {
   id: Size,
   spot: Spot,
   heading: Vector,   // a unit vector
   speed: F64 = 0.0,  // in meters a second
+  kind: Kind = :steer,
   turning_back: Turn? = none,
 }
+
+pub type Kind = steer | cow(CalfMemory) | calf(mother: Size)
+
+// What a cow knows of her calf.
+pub data CalfMemory { id: Size, last_seen: Spot, ticks_unseen: Size = 0 }
 
 pub data Turn { heading: Vector, ticks_left: Size }
 
@@ -32,8 +42,17 @@ pub fn Animal.bearing_of(self, spot: Spot) -> Bearing {
 
 pub fn Animal.can_see(self, spot: Spot) -> Bool { @bearing_of(spot) is not :blind_spot }
 
+// Whether this is a cow who believes that her calf is far off, or behind the fence or a wing.
+pub fn Animal.misses_calf(self, fences: Fences) -> Bool {
+  :cow(calf) = @kind else return false
+  @spot.distance_to(calf.last_seen) > calf_range or not fences.allow(@spot, calf.last_seen)
+}
+
+// A cow knows her calf at any distance, but not in her blind spot.
 fn Animal.notices(self, other: Animal) -> Bool {
-  other.id != @id and @spot.distance_to(other.spot) <= companion_range and @can_see(other.spot)
+  is_own_calf = @kind is :cow(calf) and calf.id == other.id
+  is_companion = other.id != @id and @spot.distance_to(other.spot) <= companion_range
+  (is_own_calf or is_companion) and @can_see(other.spot)
 }
 
 pub fn Animal.look(self, riders: [Spot], cattle: [Animal]) -> Sight {

@@ -36,11 +36,33 @@ pub fn Fences.tip(self, wing: Wing) -> Spot {
 // Whether an animal can walk straight from one spot to the other.
 pub fn Fences.allow(self, from: Spot, to: Spot) -> Bool {
   crosses_fence = from.is_beyond_gate() != to.is_beyond_gate()
-  if crosses_fence and not (is_level_with_gate(from) and is_level_with_gate(to)) { return false }
+  if crosses_fence and not (from.is_level_with_gate() and to.is_level_with_gate()) { return false }
   Wing.all.all(wing => not segments_meet(from, to, wing.gatepost(), @tip(wing)))
 }
 
-fn is_level_with_gate(spot: Spot) -> Bool { gate_north < spot.y < gate_south }
+// Returns where to head for next, to reach `goal` by way of the gate and around the wings.
+pub fn Fences.waypoint(self, from: Spot, goal: Spot) -> Spot {
+  target = if from.is_beyond_gate() == goal.is_beyond_gate() {
+    goal
+  } else {
+    way_through_gate(from)
+  }
+
+  nearest_first: [Wing; 2] = if from.y < gate_middle { [:north, :south] } else { [:south, :north] }
+  for wing in nearest_first {
+    (post, tip) = (wing.gatepost(), @tip(wing))
+    if segments_meet(from, target, post, tip) { return tip.moved(post.direction_to(tip) * 1.5) }
+  }
+
+  target
+}
+
+// First line up with the gate, and then go straight through it.
+fn way_through_gate(from: Spot) -> Spot {
+  own_side = if from.is_beyond_gate() { meter } else { -meter }
+  is_lined_up = from.is_level_with_gate() and (from.x - fence_x).abs() < 3 * meter
+  Spot { x: if is_lined_up { fence_x - own_side } else { fence_x + own_side }, y: gate_middle }
+}
 
 // Carries a wing's free end to `tip`, or fails with a Refusal.
 pub fn Fences.move_tip(edit self, wing: Wing, tip: Spot, cattle: [Spot]) {

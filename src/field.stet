@@ -29,6 +29,8 @@ pub fn direction(angle: F64) -> Vector { Vector { x: angle.cos(), y: angle.sin()
 
 pub fn Spot.is_beyond_gate(self) -> Bool { @x >= fence_x }
 
+pub fn Spot.is_level_with_gate(self) -> Bool { gate_north < @y < gate_south }
+
 pub fn Spot.offset_to(self, other: Spot) -> Vector {
   Vector { x: F64(other.x - @x), y: F64(other.y - @y) } / F64(meter)
 }

@@ -1,13 +1,14 @@
 // All the cattle, and the tally of those beyond the gate.
 import math { tau }
 import random { Rng }
-import ./animal { Animal }
+import ./animal { Animal, CalfMemory }
 import ./fences { Fences, Wing }
 import ./field { Spot, at, direction, fence_x, gate_north, gate_south }
 import ./geometry { segments_meet }
 import ./instinct
 
 pub const head_count = 200
+const calf_count = 20
 
 pub type Herd { pub readonly cattle: List<Animal> }
 
@@ -24,7 +25,19 @@ pub fn Herd.new(edit rng: Rng) -> Herd {
     })
   }
 
+  for _ in 0..calf_count { make_pair(edit cattle, edit rng) }
+
   Herd { cattle }
+}
+
+// Makes a cow and her calf of two neighbors that aren't paired yet.
+fn make_pair(edit cattle: [Animal], edit rng: Rng) {
+  var unpaired = cattle.filter(animal => animal.kind is :steer)
+  cow = unpaired.swap_remove(rng.below(unpaired.size))
+  calf = unpaired.min_by(animal => animal.spot.distance_to(cow.spot))
+    else panic("there are fewer pairs than half the herd")
+  cattle[cow.id].kind = :cow(CalfMemory { id: calf.id, last_seen: calf.spot })
+  cattle[calf.id].kind = :calf(cow.id)
 }
 
 // This is counted afresh each time, so an animal that turns back can't leave it wrong.

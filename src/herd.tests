@@ -25,3 +25,48 @@ test "a herd that's left alone drifts, but stays on the near side" {
   expect herd.cattle.count(animal => animal.spot.distance_to(start.cattle[animal.id].spot) > 0.5)
     > 100
 }
+
+test "twenty cows each start with a calf of their own at their side" (seed: Int) {
+  var rng = random.new(seed)
+  cattle = Herd.new(edit rng).cattle
+  expect cattle.count(cow => cow.kind is :cow(calf) and cattle[calf.id].kind == :calf(cow.id)) == 20
+  expect not cattle.any(animal => animal.misses_calf(Fences.new()))
+}
+
+// The cow starts out believing that her calf is at her side.
+fn separated_pair(cow: Spot, calf: Spot, angle: F64) -> Herd {
+  heading = direction(angle)
+  Herd {
+    cattle: [
+      Animal { id: 0, spot: cow, heading, kind: :cow(CalfMemory { id: 1, last_seen: cow }) },
+      Animal { id: 1, spot: calf, heading, kind: :calf(0) },
+    ],
+  }
+}
+
+fn is_reunited_within(seconds: Int, take herd: Herd, fences: Fences) -> Bool {
+  var rng = random.new(1)
+  for _ in 0..seconds * 10 {
+    herd.tick([], fences, edit rng)
+    (cow, calf) = (herd.cattle[0].spot, herd.cattle[1].spot)
+    if cow.distance_to(calf) < 5.0 and fences.allow(cow, calf) { return true }
+  }
+
+  false
+}
+
+test "a cow finds her calf anywhere, even back through the gate and around a wing" {
+  var fences = Fences.new()
+  fences.move_tip(:north, at(43.0, 8.0), [])
+  spots = [
+    at(10.0, 30.0),
+    at(55.0, 12.0),
+    at(55.0, 15.0),
+    at(55.0, 17.5),
+    at(57.0, 27.0),
+    at(59.0, 27.0),
+    at(75.0, 4.0),
+  ]
+  (cow, calf) = (each(spots), each(spots))
+  expect is_reunited_within(120, separated_pair(cow, calf, each(0.0, 2.0, 4.0)), fences)
+}

@@ -1,8 +1,8 @@
 // What an animal does about what it sees. Each instinct gives an urge, which is a velocity in
 // meters a second, and the animal follows their sum.
-import ./animal { Animal, Sight, Turn }
+import ./animal { Animal, CalfMemory, Sight, Turn }
 import ./fences { Fences }
-import ./field { Spot, Vector, direction }
+import ./field { Spot, Vector, direction, ticks_per_second }
 import ./gait
 
 // An animal's personal space. A rider who's further off than this many meters doesn't move it.
@@ -13,6 +13,9 @@ const elbow_room = 1.6
 const following_range = 7.0
 
 const turn_ticks = 14
+
+// A cow looks around when her calf has been out of sight for this long.
+const patience_ticks = 6 * ticks_per_second
 
 // Returns the animal a tick later. `whim`, from -1 to 1, is which way it feels like wandering.
 pub fn next(animal: Animal, riders: [Spot], cattle: [Animal], fences: Fences, whim: F64) -> Animal {
@@ -60,16 +63,16 @@ fn react(before: Animal, sight: Sight, fences: Fences, whim: F64) -> Animal {
   claim result.spot == before.spot or fences.allow(before.spot, result.spot)
 
   var animal = before
+  watch_calf(edit animal, sight)
   animal.turning_back = turn_back(animal, sight)
-  gait.walk(edit animal, urge(animal, sight, whim), fences)
+  gait.walk(edit animal, urge(animal, sight, fences, whim), fences)
   animal
 }
 
-fn urge(animal: Animal, sight: Sight, whim: F64) -> Vector {
+fn urge(animal: Animal, sight: Sight, fences: Fences, whim: F64) -> Vector {
   if animal.turning_back is some(turn) { return turn.heading }
   yield_to_riders(animal, sight)
-    + follow(animal, sight)
-    + keep_company(animal, sight)
+    + companionship(animal, sight, fences)
     + keep_apart(animal, sight)
     + graze(animal, whim)
 }
@@ -105,6 +108,33 @@ fn yield_to_riders(animal: Animal, sight: Sight) -> Vector {
   }
 
   total
+}
+
+fn watch_calf(edit animal: Animal, sight: Sight) {
+  :cow(memory) = animal.kind else return
+  animal.kind = :cow(match sight.cattle.first_where(other => other.id == memory.id) {
+    some(calf) => CalfMemory { id: memory.id, last_seen: calf.spot }
+    none => CalfMemory { ..memory, ticks_unseen: memory.ticks_unseen + 1 }
+  })
+}
+
+// A cow's calf comes before the rest of the herd.
+fn companionship(animal: Animal, sight: Sight, fences: Fences) -> Vector {
+  if animal.kind is :cow(calf) {
+    if calf.ticks_unseen > patience_ticks { return animal.heading.perpendicular() }
+    if animal.misses_calf(fences) {
+      return animal.spot.direction_to(fences.waypoint(animal.spot, calf.last_seen)) * 1.4
+    }
+  }
+
+  follow(animal, sight) + keep_company(animal, sight) + stay_by_mother(animal, sight)
+}
+
+fn stay_by_mother(animal: Animal, sight: Sight) -> Vector {
+  :calf(mother_id) = animal.kind else return Vector.zero()
+  mother = sight.cattle.first_where(other => other.id == mother_id) else return Vector.zero()
+  if animal.spot.distance_to(mother.spot) < 1.5 * elbow_room { return Vector.zero() }
+  animal.spot.direction_to(mother.spot) * 0.4
 }
 
 // An animal goes after companions who are walking away from it, a little more slowly than they do.

@@ -64,3 +64,12 @@ test "an animal moves off from a close neighbor, and toward a distant one" {
   expect after_ticks(50, cow, [], [close]).spot.distance_to(close.spot) > 1.0
   expect after_ticks(100, cow, [], [distant]).spot.distance_to(distant.spot) < 8.0
 }
+
+test "a cow heads for where she last saw her calf, and not for where it is" {
+  cow = Animal { ..cow_at(25.0, 20.0), kind: :cow(CalfMemory { id: 1, last_seen: at(40.0, 20.0) }) }
+  calf = Animal { ..cow_at(20.0, 20.0), id: 1, kind: :calf(0) }
+  expect after_ticks(30, cow, [], [calf]).spot.x > 28_000
+
+  // In time she looks around, sees it and comes back.
+  expect after_ticks(200, cow, [], [calf]).spot.distance_to(calf.spot) < 5.0
+}
