@@ -14,11 +14,15 @@ const calf_range = 5.0
 pub data Animal {
   id: Size,
   spot: Spot,
-  heading: Vector,   // a unit vector
-  speed: F64 = 0.0,  // in meters a second
+  heading: Vector,    // a unit vector
+  speed: F64 = 0.0,   // in meters a second
+  stress: F64 = 0.0,  // from 0 to 1
   kind: Kind = :steer,
   turning_back: Turn? = none,
+  pivot: Spot? = none,  // what it's circling around
 }
+
+pub type Mood = calm | uneasy | circling
 
 pub type Kind = steer | cow(CalfMemory) | calf(mother: Size)
 
@@ -32,6 +36,10 @@ pub type Bearing = ahead_of_shoulder | behind_shoulder | blind_spot
 
 // All that an animal knows of riders and other cattle. Only `look` can make one.
 pub type Sight { pub readonly riders: List<Spot>, pub readonly cattle: List<Animal> }
+
+pub fn Animal.mood(self) -> Mood {
+  if @stress >= 0.6 { :circling } else if @stress >= 0.25 { :uneasy } else { :calm }
+}
 
 pub fn Animal.bearing_of(self, spot: Spot) -> Bearing {
   offset = @spot.offset_to(spot)

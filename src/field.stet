@@ -27,6 +27,11 @@ pub fn at(x: F64, y: F64) -> Spot { Spot { x: 0, y: 0 }.moved(Vector { x, y }) }
 // Returns the unit vector that's this many radians clockwise from east.
 pub fn direction(angle: F64) -> Vector { Vector { x: angle.cos(), y: angle.sin() } }
 
+pub fn middle_of(spots: [Spot]) -> Spot? {
+  if spots.is_empty() { return none }
+  Spot { x: spots.sum(spot => spot.x) / spots.size, y: spots.sum(spot => spot.y) / spots.size }
+}
+
 pub fn Spot.is_beyond_gate(self) -> Bool { @x >= fence_x }
 
 pub fn Spot.is_level_with_gate(self) -> Bool { gate_north < @y < gate_south }

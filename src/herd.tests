@@ -1,3 +1,5 @@
+import ./animal { Mood }
+
 test "a new herd is two hundred head, all on the near side" (seed: Int) {
   var rng = random.new(seed)
   herd = Herd.new(edit rng)
@@ -69,4 +71,36 @@ test "a cow finds her calf anywhere, even back through the gate and around a win
   ]
   (cow, calf) = (each(spots), each(spots))
   expect is_reunited_within(120, separated_pair(cow, calf, each(0.0, 2.0, 4.0)), fences)
+}
+
+// Returns how fast the cattle are going around the middle of the herd, in meters a second.
+fn Herd.swirl(self) -> F64 {
+  middle = field.middle_of(@cattle.map(animal => animal.spot)) else panic("no cattle")
+  total =
+    @cattle.sum(animal => middle.direction_to(animal.spot).cross(animal.heading) * animal.speed)
+  total.abs() / F64(head_count)
+}
+
+fn Herd.count(self, mood: Mood) -> Size { @cattle.count(animal => animal.mood() == mood) }
+
+test "riders who crowd the herd make it circle, and it settles once they back off" {
+  var rng = random.new(each(1, 2))
+  var herd = Herd.new(edit rng)
+  for _ in 0..150 {
+    herd.tick([at(26.0, 17.0), at(26.0, 25.0), at(36.0, 21.0)], Fences.new(), edit rng)
+  }
+
+  expect herd.count(:circling) > 150 and herd.swirl() > 1.0
+
+  for _ in 0..300 { herd.tick([], Fences.new(), edit rng) }
+  expect herd.count(:calm) == 200 and herd.swirl() < 0.3
+}
+
+test "riders at the edge of the flight zone leave the herd calm" {
+  var rng = random.new(1)
+  var herd = Herd.new(edit rng)
+  for _ in 0..150 {
+    herd.tick([at(9.0, 21.0), at(13.0, 8.0), at(13.0, 34.0)], Fences.new(), edit rng)
+    expect herd.count(:calm) == 200
+  }
 }

@@ -2,7 +2,7 @@
 // meters a second, and the animal follows their sum.
 import ./animal { Animal, CalfMemory, Sight, Turn }
 import ./fences { Fences }
-import ./field { Spot, Vector, direction, ticks_per_second }
+import ./field { Spot, Vector, direction, middle_of, tick_seconds, ticks_per_second }
 import ./gait
 
 // An animal's personal space. A rider who's further off than this many meters doesn't move it.
@@ -11,6 +11,9 @@ pub const flight_zone = 11.0
 // These are in meters, from one animal to another.
 const elbow_room = 1.6
 const following_range = 7.0
+
+// An animal takes this much pressure calmly. That's one rider at 5.5 m, or two at about 8 m.
+const tolerated_pressure = 0.5
 
 const turn_ticks = 14
 
@@ -64,12 +67,15 @@ fn react(before: Animal, sight: Sight, fences: Fences, whim: F64) -> Animal {
 
   var animal = before
   watch_calf(edit animal, sight)
+  animal.stress = next_stress(animal, sight)
+  animal.pivot = next_pivot(animal, sight)
   animal.turning_back = turn_back(animal, sight)
   gait.walk(edit animal, urge(animal, sight, fences, whim), fences)
   animal
 }
 
 fn urge(animal: Animal, sight: Sight, fences: Fences, whim: F64) -> Vector {
+  if animal.pivot is some(pivot) { return circle(animal, pivot) + keep_apart(animal, sight) }
   if animal.turning_back is some(turn) { return turn.heading }
   yield_to_riders(animal, sight)
     + companionship(animal, sight, fences)
@@ -80,6 +86,36 @@ fn urge(animal: Animal, sight: Sight, fences: Fences, whim: F64) -> Vector {
 // This rises from 0 at the edge of the flight zone to 1 at the animal itself.
 fn pressure(animal: Animal, rider: Spot) -> F64 {
   max(1.0 - animal.spot.distance_to(rider) / flight_zone, 0.0)
+}
+
+// Stress builds under too much pressure and fades without it. It also spreads from more frightened
+// neighbors, but weakens at each step, so a herd that's left alone always settles.
+fn next_stress(animal: Animal, sight: Sight) -> F64 {
+  excess = max(sight.riders.sum(rider => pressure(animal, rider)) - tolerated_pressure, 0.0)
+  var alarm = 0.0
+  for other in sight.cattle {
+    if other.stress > animal.stress and animal.spot.distance_to(other.spot) < following_range {
+      alarm = max(alarm, other.stress * 0.92 - animal.stress)
+    }
+  }
+
+  (animal.stress + (excess * 0.7 + alarm * 0.8 - 0.04) * tick_seconds).clamp(0.0, 1.0)
+}
+
+// A frightened animal circles around the middle of the cattle that it sees. If some of those are
+// circling already, it falls in with them, so that small eddies merge into one mill.
+fn next_pivot(animal: Animal, sight: Sight) -> Spot? {
+  if animal.mood() is not :circling { return none }
+
+  var pivots = sight.cattle.filter_map(other => other.pivot)
+  if animal.pivot is some(own) { pivots.push(own) }
+  middle_of(pivots) else middle_of(sight.cattle.map(other => other.spot)) else animal.spot
+}
+
+fn circle(animal: Animal, pivot: Spot) -> Vector {
+  offset = animal.spot.offset_to(pivot)
+  inward = offset.normalize() else animal.heading
+  inward.perpendicular() * 2.0 + inward * 0.3 + offset * 0.02
 }
 
 // An animal finishes a turn once it has begun one. Otherwise it would stop as soon as the rider had
