@@ -1,0 +1,66 @@
+// A gaucho, who rides to and fro between his post and the end of his beat.
+import ./field { Spot, fence_x, meter, tick_seconds }
+
+// How far a beat can reach from its post, along each axis.
+const beat_reach = 14 * meter
+
+// These are in meters a second.
+const walk = 3.0
+const trot = 6.0
+
+// If the beat ends at the post, he stands there.
+pub type Rider {
+  pub readonly spot: Spot,
+  pub readonly post: Spot,
+  pub readonly beat_end: Spot,
+  is_riding_out: Bool = false,
+}
+  // A beat is short, and all on the near side of the fence.
+  claim is_short(@post, @beat_end) and @post.x < fence_x and @beat_end.x < fence_x
+
+fn is_short(post: Spot, end: Spot) -> Bool {
+  (end.x - post.x).abs() <= beat_reach and (end.y - post.y).abs() <= beat_reach
+}
+
+// Returns the spot that's this many meters east and south, stopping at the near paddock's edges.
+fn shifted(spot: Spot, east: i8, south: i8) -> Spot {
+  Spot {
+    x: (spot.x + Int(east) * meter).clamp(0, fence_x - meter),
+    y: (spot.y + Int(south) * meter).clamp(meter, field.height - meter),
+  }
+}
+
+pub fn Rider.new(spot: Spot) -> Rider {
+  require not spot.is_beyond_gate()
+
+  Rider { spot, post: spot, beat_end: spot }
+}
+
+// The beat moves with the post.
+pub fn Rider.move_post(edit self, east: i8, south: i8) {
+  @post = shifted(@post, east, south)
+  @beat_end = shifted(@beat_end, east, south)
+}
+
+// Returns false if the beat would be too long.
+pub fn Rider.stretch_beat(edit self, east: i8, south: i8) -> Bool {
+  end = shifted(@beat_end, east, south)
+  if not is_short(@post, end) { return false }
+  @beat_end = end
+  true
+}
+
+pub fn Rider.clear_beat(edit self) { @beat_end = @post }
+
+pub fn Rider.tick(edit self) {
+  goal = if @is_riding_out { @beat_end } else { @post }
+  distance = @spot.distance_to(goal)
+  is_catching_up = distance > @post.distance_to(@beat_end) + 2.0
+  stride = (if is_catching_up { trot } else { walk }) * tick_seconds
+  if distance > stride {
+    @spot = @spot.moved(@spot.direction_to(goal) * stride)
+  } else {
+    @spot = goal
+    @is_riding_out = not @is_riding_out
+  }
+}

@@ -1,0 +1,36 @@
+import ./field { at }
+
+fn Rider.ride(edit self, ticks: Int) -> List<Spot> {
+  var trail = List<Spot>()
+  for _ in 0..ticks {
+    @tick()
+    trail.push(@spot)
+  }
+
+  trail
+}
+
+test "a rider rides to a new post, and stands there" {
+  var rider = Rider.new(at(5.0, 21.0))
+  rider.move_post(20, -4)
+  expect rider.ride(10).all(spot => spot.x < 12 * meter)
+  expect rider.ride(60).last_items(20).all(spot => spot == at(25.0, 17.0))
+}
+
+test "a rider goes to and fro on his beat until it's cleared" {
+  var rider = Rider.new(at(5.0, 21.0))
+  expect rider.stretch_beat(0, 6)
+  trail = rider.ride(130)
+  expect trail.count(spot => spot == at(5.0, 27.0)) == 3
+  expect trail.all(spot => spot.x == 5 * meter and 21 * meter <= spot.y <= 27 * meter)
+
+  rider.clear_beat()
+  expect rider.ride(40).last_items(10).all(spot => spot == at(5.0, 21.0))
+}
+
+test "a beat is short, and moves with its post as far as the fence" {
+  var rider = Rider.new(at(5.0, 21.0))
+  expect rider.stretch_beat(0, 14) and not rider.stretch_beat(0, 1)
+  rider.move_post(100, -2)
+  expect (rider.post, rider.beat_end) == (at(57.0, 19.0), at(57.0, 33.0))
+}
