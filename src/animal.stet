@@ -1,15 +1,15 @@
 // One animal, and what it can see.
 import ./fences { Fences }
-import ./field { Spot, Vector }
+import ./field { Spot, Vector, meter }
 
 // The blind spot reaches 30 degrees to each side of the tail. This is the cosine of that.
 const blind_spot_edge = 0.8660254037844386
 
-// Cattle pay no attention to companions that are further off than this many meters.
-const companion_range = 12.0
+// Cattle pay no attention to companions that are further off than this.
+const companion_range = 12 * meter
 
-// A cow is separated from a calf that's further off than this many meters.
-const calf_range = 5.0
+// A cow is separated from a calf that's further off than this.
+const calf_range = 5 * meter
 
 pub data Animal {
   id: Size,
@@ -53,13 +53,13 @@ pub fn Animal.can_see(self, spot: Spot) -> Bool { @bearing_of(spot) is not :blin
 // Whether this is a cow who believes that her calf is far off, or behind the fence or a wing.
 pub fn Animal.misses_calf(self, fences: Fences) -> Bool {
   :cow(calf) = @kind else return false
-  @spot.distance_to(calf.last_seen) > calf_range or not fences.allow(@spot, calf.last_seen)
+  not (@spot.is_within(calf_range, calf.last_seen) and fences.allow(@spot, calf.last_seen))
 }
 
 // A cow knows her calf at any distance, but not in her blind spot.
 fn Animal.notices(self, other: Animal) -> Bool {
   is_own_calf = @kind is :cow(calf) and calf.id == other.id
-  is_companion = other.id != @id and @spot.distance_to(other.spot) <= companion_range
+  is_companion = other.id != @id and @spot.is_within(companion_range, other.spot)
   (is_own_calf or is_companion) and @can_see(other.spot)
 }
 

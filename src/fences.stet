@@ -83,10 +83,7 @@ pub fn Fences.move_tip(edit self, wing: Wing, tip: Spot, cattle: [Spot]) {
 
   if tip.x > fence_x { fail Refusal.past_fence }
   if is_past_middle { fail Refusal.past_middle }
-  if (tip.x - post.x).pow(2) + (tip.y - post.y).pow(2) > max_wing_length.pow(2) {
-    fail Refusal.too_long
-  }
-
+  if not tip.is_within(max_wing_length, post) { fail Refusal.too_long }
   if cattle.any(spot => is_in_triangle(spot, post, @tip(wing), tip)) {
     fail Refusal.cattle_in_the_way
   }

@@ -42,6 +42,11 @@ pub fn Spot.offset_to(self, other: Spot) -> Vector {
 
 pub fn Spot.distance_to(self, other: Spot) -> F64 { @offset_to(other).length() }
 
+pub fn Spot.is_within(self, reach: Int, other: Spot) -> Bool {
+  (east, south) = (other.x - @x, other.y - @y)
+  east * east + south * south <= reach * reach
+}
+
 // Returns a unit vector, or zero if the two spots are the same.
 pub fn Spot.direction_to(self, other: Spot) -> Vector { @offset_to(other).normalize_or_zero() }
 

@@ -86,7 +86,7 @@ fn Herd.count(self, mood: Mood) -> Size { @cattle.count(animal => animal.mood() 
 test "riders who crowd the herd make it circle, and it settles once they back off" {
   var rng = random.new(each(1, 2))
   var herd = Herd.new(edit rng)
-  for _ in 0..150 {
+  for _ in 0..250 {
     herd.tick([at(26.0, 17.0), at(26.0, 25.0), at(36.0, 21.0)], Fences.new(), edit rng)
   }
 

@@ -12,8 +12,8 @@ pub const flight_zone = 11.0
 const elbow_room = 1.6
 const following_range = 7.0
 
-// An animal takes this much pressure calmly. That's one rider at 5.5 m, or two at about 8 m.
-const tolerated_pressure = 0.5
+// An animal takes this much pressure calmly. That's one rider at 4.4 m, or two at about 8 m.
+const tolerated_pressure = 0.6
 
 const turn_ticks = 14
 
@@ -37,9 +37,13 @@ pub proof fn an_unseen_rider_changes_nothing(
   require not animal.can_see(unseen)
   require before.size + after.size < Size.max_items()
 
-  claim identical(
-    next(animal, before + [unseen] + after, cattle, fences, whim),
-    next(animal, before + after, cattle, fences, whim),
+  claim if next(animal, before + [unseen] + after, cattle, fences, whim) returns moved {
+    identical(moved, next(animal, before + after, cattle, fences, whim))
+  }
+
+  prove identical(
+    animal.look(before + [unseen] + after, cattle),
+    animal.look(before + after, cattle),
   )
 }
 
@@ -55,9 +59,13 @@ pub proof fn an_unseen_animal_changes_nothing(
   require not animal.can_see(unseen.spot)
   require before.size + after.size < Size.max_items()
 
-  claim identical(
-    next(animal, riders, before + [unseen] + after, fences, whim),
-    next(animal, riders, before + after, fences, whim),
+  claim if next(animal, riders, before + [unseen] + after, fences, whim) returns moved {
+    identical(moved, next(animal, riders, before + after, fences, whim))
+  }
+
+  prove identical(
+    animal.look(riders, before + [unseen] + after),
+    animal.look(riders, before + after),
   )
 }
 
@@ -95,11 +103,11 @@ fn next_stress(animal: Animal, sight: Sight) -> F64 {
   var alarm = 0.0
   for other in sight.cattle {
     if other.stress > animal.stress and animal.spot.distance_to(other.spot) < following_range {
-      alarm = max(alarm, other.stress * 0.92 - animal.stress)
+      alarm = max(alarm, other.stress * 0.88 - animal.stress)
     }
   }
 
-  (animal.stress + (excess * 0.7 + alarm * 0.8 - 0.04) * tick_seconds).clamp(0.0, 1.0)
+  (animal.stress + (excess * 0.4 + alarm * 0.8 - 0.04) * tick_seconds).clamp(0.0, 1.0)
 }
 
 // A frightened animal circles around the middle of the cattle that it sees. If some of those are

@@ -1,0 +1,73 @@
+// One afternoon's work, from the first step until dusk or the last animal.
+import arrays
+import random { Rng }
+import ./fences { Fences, Wing }
+import ./field { Vector, at, ticks_per_second }
+import ./herd { Herd, head_count }
+import ./rider { Rider }
+import ./score { Percent }
+
+pub const day_ticks = 5 * 60 * ticks_per_second
+
+// The calm falls by half for each 30 seconds that the whole herd spends at full stress.
+const half_calm_strain = F64(30 * ticks_per_second * head_count)
+
+pub table Gaucho | title: Str {
+  fierro         | "Fierro"
+  cruz           | "Cruz"
+  sombra         | "Sombra"
+}
+
+pub type Ending = all_through | dusk
+type Ticks = Int where 0 <= it <= day_ticks
+
+pub type Drive {
+  pub readonly herd: Herd,
+  pub readonly fences: Fences = Fences.new(),
+  pub readonly ticks_left: Ticks = day_ticks,
+  pub riders: [Rider; 3],  // in the order of `Gaucho`
+  strain: F64 = 0.0,       // every animal's stress, added up over every tick
+  rng: Rng,
+}
+  // No animal is ever lost.
+  claim @herd.cattle.size == 200
+
+pub fn Drive.new(seed: Int) -> Drive {
+  var rng = random.new(seed)
+  herd = Herd.new(edit rng)
+  Drive { herd, riders: arrays.map([7.0, 21.0, 35.0], y => Rider.new(at(3.0, y))), rng }
+}
+
+pub fn Drive.ending(self) -> Ending? {
+  if @herd.tally() == head_count { :all_through } else if @ticks_left == 0 { :dusk } else { none }
+}
+
+pub fn Drive.tick(edit self) {
+  claim if (old self).ending() is none {
+    @ticks_left == old @ticks_left - 1
+  } else {
+    identical(self, old self)
+  }
+
+  if @ending() is not none { return }
+  for edit rider in @riders { rider.tick() }
+  @herd.tick(@riders.map(rider => rider.spot), @fences, edit @rng)
+  @strain += @herd.cattle.sum(animal => animal.stress)
+  @ticks_left -= 1
+}
+
+// Carries a wing's tip this many meters, or fails with a fences.Refusal.
+pub fn Drive.move_wing(edit self, wing: Wing, east: i8, south: i8) {
+  tip = @fences.tip(wing).moved(Vector { x: F64(east), y: F64(south) })
+  @fences.move_tip(wing, tip, @herd.cattle.map(animal => animal.spot))
+}
+
+pub fn Drive.calm(self) -> Percent {
+  (100.0 * F64(0.5).pow(@strain / half_calm_strain)).round().to_int(0, 100)
+    else panic("strain is never negative")
+}
+
+pub fn Drive.score(self) -> Int {
+  to_spare = if @ending() == :all_through { @ticks_left * 100 / day_ticks } else { 0 }
+  score.points(@herd.tally(), @calm(), to_spare)
+}
