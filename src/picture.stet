@@ -1,0 +1,196 @@
+// Draws the field from above, stretched to fill a frame.
+import math { tau }
+import random
+import extra/tui { Color, Frame, Style }
+import ./animal { Animal }
+import ./drive { Drive, Gaucho, day_ticks }
+import ./fences { Wing }
+import ./field { Spot, Vector, fence_x }
+import ./instinct { flight_zone }
+
+data Shade { red: F64, green: F64, blue: F64 }
+Shade is vector
+
+const dry_grass = Shade { red: 72.0, green: 70.0, blue: 34.0 }
+const fresh_grass = Shade { red: 34.0, green: 84.0, blue: 38.0 }
+const twilight = Shade { red: 34.0, green: 22.0, blue: 54.0 }
+const sunlight = Shade { red: 240.0, green: 230.0, blue: 160.0 }
+
+const timber: Color = :rgb(214, 164, 104)
+const ink: Color = :rgb(20, 16, 12)
+pub const calm_color: Color = :rgb(245, 238, 222)
+pub const uneasy_color: Color = :rgb(255, 205, 40)
+pub const circling_color: Color = :rgb(255, 95, 75)
+pub const unaware_color: Color = :rgb(120, 170, 255)
+pub const searching_color: Color = :rgb(255, 140, 230)
+
+pub table poncho(gaucho: Gaucho) -> Color {
+  :fierro => :rgb(255, 150, 70)
+  :cruz   => :rgb(110, 225, 235)
+  :sombra => :rgb(170, 240, 110)
+}
+
+// The picture shows the flight zones of the `chosen` riders, and which cattle can't see them.
+pub fn draw(edit frame: Frame, drive: Drive, chosen: [Gaucho]) {
+  if frame.columns < 2 or frame.rows < 1 { return }
+
+  ground = Ground {
+    columns: frame.columns,
+    rows: frame.rows,
+    lateness: 1.0 - F64(drive.ticks_left) / F64(day_ticks),
+    chosen_riders: chosen.map(gaucho => drive.riders[Int(gaucho)].spot),
+  }
+
+  ground.draw_grass(edit frame)
+  for gaucho in Gaucho.all { ground.draw_beat(edit frame, drive, gaucho) }
+  for animal in drive.herd.cattle { ground.draw_animal(edit frame, animal) }
+  for cow in drive.herd.cattle {
+    if cow.misses_calf(drive.fences) {
+      ground.mark(edit frame, ground.cell_of(cow.spot), "!", searching_color)
+    }
+  }
+
+  for wing in Wing.all { ground.draw_wing(edit frame, wing, drive.fences.tip(wing)) }
+  ground.draw_fence(edit frame)
+  for wing in Wing.all {
+    ground.badge(edit frame, drive.fences.tip(wing), Int(wing) + 4, timber)
+  }
+
+  for gaucho in Gaucho.all {
+    ground.badge(edit frame, drive.riders[Int(gaucho)].spot, Int(gaucho) + 1, poncho(gaucho))
+  }
+}
+
+// How the field lies on the frame, and how it's lit. `lateness` goes from 0 to 1 at dusk.
+type Ground { columns: Size, rows: Size, lateness: F64, chosen_riders: List<Spot> }
+  where columns >= 2 and rows >= 1
+
+data Cell { column: Int, row: Int }
+
+fn Ground.fence_column(self) -> Int { fence_x * @columns / field.width }
+
+// Each side of the fence is scaled by itself, so that rounding can't draw an animal on the wrong
+// one.
+fn Ground.cell_of(self, spot: Spot) -> Cell {
+  claim (result.column >= @fence_column()) == spot.is_beyond_gate()
+  claim 0 <= result.column < @columns and 0 <= result.row < @rows
+
+  fence = @fence_column()
+  column = if spot.is_beyond_gate() {
+    fence + (spot.x - fence_x) * (@columns - fence) / (field.width - fence_x)
+  } else {
+    spot.x * fence / fence_x
+  }
+
+  Cell { column, row: spot.y * @rows / field.height }
+}
+
+fn Ground.middle_of(self, cell: Cell) -> Spot {
+  Spot {
+    x: (2 * cell.column + 1) * field.width / (2 * @columns),
+    y: (2 * cell.row + 1) * field.height / (2 * @rows),
+  }
+}
+
+fn Ground.shade(self, cell: Cell) -> Shade {
+  grass = if cell.column >= @fence_column() { fresh_grass } else { dry_grass }
+  lit = grass.mix(twilight, 0.75 * @lateness * @lateness)
+  middle = @middle_of(cell)
+  is_in_zone = @chosen_riders.any(rider => rider.distance_to(middle) < flight_zone)
+  if is_in_zone { lit.mix(sunlight, 0.12) } else { lit }
+}
+
+fn Shade.mix(self, other: Shade, share: F64) -> Shade { self + (other - self) * share }
+
+fn Shade.color(self) -> Color { :rgb(channel(@red), channel(@green), channel(@blue)) }
+
+fn channel(level: F64) -> u8 { u8(level.to_int_clamped(0, 255)) }
+
+fn Ground.mark(self, edit frame: Frame, cell: Cell, glyph: Str, color: Color) {
+  frame.put(cell.column, cell.row, glyph, Style { color, background: @shade(cell).color() })
+}
+
+// A badge shows the key that chooses a rider or a wing.
+fn Ground.badge(self, edit frame: Frame, spot: Spot, key: Int, background: Color) {
+  cell = @cell_of(spot)
+  frame.put(cell.column, cell.row, "{key}", Style { color: ink, background, bold: true })
+}
+
+fn Ground.line(self, edit frame: Frame, from: Cell, to: Cell, glyph: Str, color: Color) {
+  (across, down) = (to.column - from.column, to.row - from.row)
+  steps = max(across.abs(), down.abs())
+  for step in 0..steps {
+    column = from.column + (2 * across * step + steps).floor_div(2 * steps)
+    row = from.row + (2 * down * step + steps).floor_div(2 * steps)
+    @mark(edit frame, Cell { column, row }, glyph, color)
+  }
+}
+
+fn Ground.draw_grass(self, edit frame: Frame) {
+  // The seed is fixed, so that the tufts stay where they are.
+  var rng = random.new(0)
+  for row in 0..@rows {
+    for column in 0..@columns {
+      cell = Cell { column, row }
+      tuft = match rng.below(30) {
+        0 => ","
+        1 => "'"
+        2 => "\""
+        else => " "
+      }
+
+      @mark(edit frame, cell, tuft, @shade(cell).mix(sunlight, 0.22).color())
+    }
+  }
+}
+
+fn Ground.draw_fence(self, edit frame: Frame) {
+  north = @cell_of(Wing.north.gatepost()).row - 1
+  south = @cell_of(Wing.south.gatepost()).row
+  for row in 0..@rows {
+    if north < row < south { continue }
+    glyph = if row == north or row == south { "█" } else { "╫" }
+    @mark(edit frame, Cell { column: @fence_column(), row }, glyph, timber)
+  }
+}
+
+fn Ground.draw_wing(self, edit frame: Frame, wing: Wing, tip: Spot) {
+  rail = ["─", "\u{2572}", "│", "\u{2571}"][compass_point(tip.offset_to(wing.gatepost()), 8) % 4]
+  @line(edit frame, @cell_of(tip), @cell_of(wing.gatepost()), rail, timber)
+}
+
+fn Ground.draw_beat(self, edit frame: Frame, drive: Drive, gaucho: Gaucho) {
+  rider = drive.riders[Int(gaucho)]
+  (post, end) = (@cell_of(rider.post), @cell_of(rider.beat_end))
+  @line(edit frame, post, end, "·", poncho(gaucho))
+  @mark(edit frame, end, "○", poncho(gaucho))
+  @mark(edit frame, post, "●", poncho(gaucho))
+}
+
+fn Ground.draw_animal(self, edit frame: Frame, animal: Animal) {
+  glyph = if animal.kind is :calf(_) {
+    [">", "v", "<", "^"][compass_point(animal.heading, 4)]
+  } else {
+    ["→", "↘", "↓", "↙", "←", "↖", "↑", "↗"][compass_point(animal.heading, 8)]
+  }
+
+  color = match animal.mood() {
+    :circling => circling_color
+    :uneasy => uneasy_color
+    :calm => if @is_unaware(animal) { unaware_color } else { calm_color }
+  }
+
+  @mark(edit frame, @cell_of(animal.spot), glyph, color)
+}
+
+// Whether a chosen rider would move this animal, if only it could see him.
+fn Ground.is_unaware(self, animal: Animal) -> Bool {
+  near = @chosen_riders.filter(rider => rider.distance_to(animal.spot) < flight_zone)
+  not near.is_empty() and not near.any(rider => animal.can_see(rider))
+}
+
+// Returns the nearest of `points` directions, counted clockwise from east.
+fn compass_point(heading: Vector, points: Int) -> Int {
+  turns = heading.y.atan2(heading.x) / tau
+  (turns * F64(points)).round().to_int_clamped(-points, points).floor_mod(points)
+}
