@@ -12,8 +12,11 @@ pub const flight_zone = 11.0
 const elbow_room = 1.6
 const following_range = 7.0
 
-// An animal takes this much pressure calmly. That's one rider at 4.4 m, or two at about 8 m.
+// An animal takes this much pressure calmly. That's one rider at 4.4 m, or two at 7.7 m.
 const tolerated_pressure = 0.6
+
+// That of one rider at 2.75 m.
+const startling_pressure = 0.75
 
 const turn_ticks = 14
 
@@ -107,7 +110,10 @@ fn next_stress(animal: Animal, sight: Sight) -> F64 {
     }
   }
 
-  (animal.stress + (excess * 0.4 + alarm * 0.8 - 0.04) * tick_seconds).clamp(0.0, 1.0)
+  // A little too close leaves the player time to notice, and riding into the herd doesn't.
+  shock = sight.riders.sum(rider => max(pressure(animal, rider) - startling_pressure, 0.0))
+  fright = excess * 0.4 + shock * 5.0
+  (animal.stress + (fright + alarm * 0.8 - 0.04) * tick_seconds).clamp(0.0, 1.0)
 }
 
 // A frightened animal circles around the middle of the cattle that it sees. If some of those are

@@ -16,7 +16,7 @@ const fresh_grass = Shade { red: 34.0, green: 84.0, blue: 38.0 }
 const twilight = Shade { red: 34.0, green: 22.0, blue: 54.0 }
 const sunlight = Shade { red: 240.0, green: 230.0, blue: 160.0 }
 
-const timber: Color = :rgb(214, 164, 104)
+pub const timber: Color = :rgb(214, 164, 104)
 const ink: Color = :rgb(20, 16, 12)
 pub const calm_color: Color = :rgb(245, 238, 222)
 pub const uneasy_color: Color = :rgb(255, 205, 40)

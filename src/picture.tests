@@ -29,5 +29,6 @@ test "an animal is drawn the way it faces, and marked if the rider is in its bli
 }
 
 test "a frame of any size can be drawn" {
-  _ = drawn(Drive.new(1), each(0, 1, 2, 3, 79, 500), each(0, 1, 2, 20, 150))
+  (columns, rows) = (each(0, 1, 2, 3, 79, 500), each(0, 1, 2, 20, 150))
+  expect drawn(Drive.new(1), columns, rows).text().contains("3") == (columns >= 2 and rows >= 1)
 }
