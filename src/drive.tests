@@ -1,9 +1,8 @@
-import ./field { Spot, direction, meter }
+import ./field { Spot, direction, gate, meter }
 
 // A player who fans the riders out behind the herd, each on a beat across the line to the gate, and
 // `gap` meters from the hindmost animal before him.
 fn Drive.give_orders(edit self, gap: F64) {
-  gate = at(58.0, 21.0)
   waiting = @herd.cattle.map(animal => animal.spot).filter(spot => not spot.is_beyond_gate())
   middle = field.middle_of(waiting) else return
   for index, angle in [0.9, 0.0, -0.9] {
@@ -19,18 +18,46 @@ fn Drive.give_orders(edit self, gap: F64) {
   }
 }
 
+// Once the funnel is empty, the wings only trap the strays behind them.
+fn Drive.roll_up_idle_wings(edit self) {
+  if @herd.cattle.any(
+    animal => not animal.spot.is_beyond_gate() and @fences.allow(animal.spot, gate)
+  ) {
+    return
+  }
+
+  for wing in Wing.all {
+    (east, south) = meters_between(@fences.tip(wing), wing.gatepost())
+    @move_wing(wing, east, south)
+  }
+}
+
+type Manner = steady | rough
+
+// A steady hand keeps its distance, and gives more room at the first sign of stress.
+fn Drive.gap(self, manner: Manner) -> F64 {
+  match manner {
+    :steady => if @herd.cattle.any(animal => animal.mood() is not :calm) { 10.0 } else { 6.5 }
+    :rough => 3.0
+  }
+}
+
 fn meters_between(from: Spot, to: Spot) -> (i8, i8) {
   (i8((to.x - from.x) / meter), i8((to.y - from.y) / meter))
 }
 
 // Opens the wings into a funnel, and gives new orders every three seconds. It also keeps a tally of
 // its own, as someone would who sat on a gatepost.
-fn played(seed: Int, gap: F64) -> Drive {
+fn played(seed: Int, manner: Manner) -> Drive {
   var drive = Drive.new(seed), counted = 0
   drive.move_wing(:north, -8, -12)
   drive.move_wing(:south, -8, 12)
   for tick in 0..day_ticks {
-    if tick % 30 == 0 { drive.give_orders(gap) }
+    if tick % 30 == 0 {
+      drive.give_orders(drive.gap(manner))
+      drive.roll_up_idle_wings()
+    }
+
     before = drive.herd.cattle.map(animal => animal.spot.x)
     drive.tick()
     for id, animal in drive.herd.cattle {
@@ -46,13 +73,13 @@ fn played(seed: Int, gap: F64) -> Drive {
 
 test "steady work brings the whole herd through before dusk" {
   set_time_limit(120s)
-  drive = played(each(1, 2), 7.0)
+  drive = played(each(1, 2), :steady)
   expect drive.ending() == :all_through and drive.calm() >= 85 and drive.score() > 1800
 }
 
 test "the same orders at close quarters upset the herd, and score far less" {
   set_time_limit(120s)
-  drive = played(each(1, 2), 4.0)
+  drive = played(each(1, 2), :rough)
   expect drive.calm() < 70 and drive.score() < 1500
 }
 

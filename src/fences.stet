@@ -1,9 +1,8 @@
 // What stands in an animal's way: the fence, and a movable wing on each gatepost.
-import ./field { Spot, fence_x, gate_north, gate_south, meter }
+import ./field { Spot, fence_x, gate, gate_north, gate_south, meter }
 import ./geometry { is_in_triangle, segments_meet }
 
 const max_wing_length = 24 * meter
-const gate_middle = (gate_north + gate_south) / 2
 
 pub type Wing = north | south
 
@@ -48,7 +47,7 @@ pub fn Fences.waypoint(self, from: Spot, goal: Spot) -> Spot {
     way_through_gate(from)
   }
 
-  nearest_first: [Wing; 2] = if from.y < gate_middle { [:north, :south] } else { [:south, :north] }
+  nearest_first: [Wing; 2] = if from.y < gate.y { [:north, :south] } else { [:south, :north] }
   for wing in nearest_first {
     (post, tip) = (wing.gatepost(), @tip(wing))
     if segments_meet(from, target, post, tip) { return tip.moved(post.direction_to(tip) * 1.5) }
@@ -61,7 +60,7 @@ pub fn Fences.waypoint(self, from: Spot, goal: Spot) -> Spot {
 fn way_through_gate(from: Spot) -> Spot {
   own_side = if from.is_beyond_gate() { meter } else { -meter }
   is_lined_up = from.is_level_with_gate() and (from.x - fence_x).abs() < 3 * meter
-  Spot { x: if is_lined_up { fence_x - own_side } else { fence_x + own_side }, y: gate_middle }
+  Spot { x: if is_lined_up { fence_x - own_side } else { fence_x + own_side }, y: gate.y }
 }
 
 // Carries a wing's free end to `tip`, or fails with a Refusal.
@@ -77,8 +76,8 @@ pub fn Fences.move_tip(edit self, wing: Wing, tip: Spot, cattle: [Spot]) {
 
   post = wing.gatepost()
   is_past_middle = match wing {
-    :north => tip.y > gate_middle
-    :south => tip.y < gate_middle
+    :north => tip.y > gate.y
+    :south => tip.y < gate.y
   }
 
   if tip.x > fence_x { fail Refusal.past_fence }

@@ -21,6 +21,8 @@ pub type X = Int where 0 <= it < width
 pub type Y = Int where 0 <= it < height
 pub data Spot { x: X, y: Y }
 
+pub const gate = Spot { x: fence_x, y: (gate_north + gate_south) / 2 }
+
 // Returns the spot this many meters from the northwest corner, or the nearest that's in the field.
 pub fn at(x: F64, y: F64) -> Spot { Spot { x: 0, y: 0 }.moved(Vector { x, y }) }
 

@@ -2,14 +2,14 @@
 // meters a second, and the animal follows their sum.
 import ./animal { Animal, CalfMemory, Sight, Turn }
 import ./fences { Fences }
-import ./field { Spot, Vector, direction, middle_of, tick_seconds, ticks_per_second }
+import ./field { Spot, Vector, direction, meter, middle_of, tick_seconds, ticks_per_second }
 import ./gait
 
 // An animal's personal space. A rider who's further off than this many meters doesn't move it.
 pub const flight_zone = 11.0
 
 // These are in meters, from one animal to another.
-const elbow_room = 1.6
+const elbow_room = 1.7
 const following_range = 7.0
 
 // An animal takes this much pressure calmly. That's one rider at 4.4 m, or two at 7.7 m.
@@ -91,6 +91,7 @@ fn urge(animal: Animal, sight: Sight, fences: Fences, whim: F64) -> Vector {
   yield_to_riders(animal, sight)
     + companionship(animal, sight, fences)
     + keep_apart(animal, sight)
+    + mind_the_gate(animal.spot)
     + graze(animal, whim)
 }
 
@@ -215,11 +216,18 @@ fn keep_apart(animal: Animal, sight: Sight) -> Vector {
   for other in sight.cattle {
     closeness = 1.0 - animal.spot.distance_to(other.spot) / elbow_room
     if closeness > 0.0 {
-      total += other.spot.direction_to(animal.spot) * closeness * 1.5
+      total += other.spot.direction_to(animal.spot) * closeness * 2.2
     }
   }
 
   total
+}
+
+// Cattle balk at a narrow gap, so it takes a rider or a leader to get them into it. Once they're
+// through, the fresh grass draws them on, which leaves room for the rest.
+fn mind_the_gate(spot: Spot) -> Vector {
+  if not spot.is_within(8 * meter, field.gate) { return Vector.zero() }
+  Vector { x: if spot.is_beyond_gate() { 0.4 } else { -0.15 }, y: 0.0 }
 }
 
 fn graze(animal: Animal, whim: F64) -> Vector { animal.heading.rotate(direction(whim)) * 0.08 }

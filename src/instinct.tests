@@ -73,3 +73,14 @@ test "a cow heads for where she last saw her calf, and not for where it is" {
   // In time she looks around, sees it and comes back.
   expect after_ticks(200, cow, [], [calf]).spot.distance_to(calf.spot) < 5.0
 }
+
+test "an animal that's through the gate moves on, and leaves it clear" {
+  expect after_ticks(150, cow_at(58.5, 21.0), [], []).spot.x > 63_000
+}
+
+test "a rider who comes along the boundary gets a stray out of a corner" {
+  corner = at(57.9, 41.9)
+  var stray = Animal { id: 0, spot: corner, heading: direction(F64(each(0..12)) * 0.52) }
+  for x in 47..=57 { stray = after_ticks(20, stray, [at(F64(x), 41.0)], []) }
+  expect stray.spot.distance_to(corner) > 6.0 and stray.mood() is :calm
+}
