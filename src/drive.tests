@@ -50,8 +50,8 @@ fn meters_between(from: Spot, to: Spot) -> (i8, i8) {
 // its own, as someone would who sat on a gatepost.
 fn played(seed: Int, manner: Manner) -> Drive {
   var drive = Drive.new(seed), counted = 0
-  drive.move_wing(:north, -8, -12)
-  drive.move_wing(:south, -8, 12)
+  drive.move_wing(:north, -7, -11)
+  drive.move_wing(:south, -7, 11)
   for tick in 0..day_ticks {
     if tick % 30 == 0 {
       drive.give_orders(drive.gap(manner))

@@ -9,8 +9,8 @@ pub type Wing = north | south
 pub type Refusal = too_long | past_fence | past_middle | cattle_in_the_way
 
 pub type Fences {
-  north_tip: Spot = Spot { x: fence_x - 5 * meter, y: gate_north - 3 * meter },
-  south_tip: Spot = Spot { x: fence_x - 5 * meter, y: gate_south + 3 * meter },
+  north_tip: Spot = Spot { x: fence_x - 6 * meter, y: gate_north - 4 * meter },
+  south_tip: Spot = Spot { x: fence_x - 6 * meter, y: gate_south + 4 * meter },
 }
 
 pub fn Wing.gatepost(self) -> Spot {

@@ -56,9 +56,15 @@ test "0 gives an order to all three riders" {
 test "the arrows move a wing, and a refusal is explained for a few seconds" {
   var player = Player.new()
   _ = player.press("5{left}{down}")
-  expect player.app.drive.fences.tip(:south) == at(51.0, 29.0)
-  expect player.press(right.repeat(4)).contains("this side of the fence")
+  expect player.app.drive.fences.tip(:south) == at(50.0, 30.0)
+  expect player.press(right.repeat(5)).contains("this side of the fence")
   expect not player.wait(31).contains("this side of the fence")
+}
+
+test "the arrows can roll a wing right up to its gatepost" {
+  var player = Player.new()
+  _ = player.press("4{down.repeat(2)}{right.repeat(3)}")
+  expect player.app.drive.fences.tip(:north) == at(58.0, 18.0)
 }
 
 test "space stops the day, and f hurries it" {
