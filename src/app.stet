@@ -7,20 +7,38 @@ const fast_ticks = 4
 // What the player's orders go to.
 pub type Choice = rider(Gaucho) | all_riders | wing(Wing)
 
+pub type Dialog = help | leaving
+
 pub type App {
+  pub readonly herd_number: u32,
   pub readonly drive: Drive,
   pub choice: Choice = :rider(:cruz),
+  pub dialog: Dialog? = none,
   pub is_paused: Bool = false,
   pub is_fast: Bool = false,
   pub notice: Text = "",  // why the last order was refused
+  earlier_best: Int = 0,
 }
 
 // The number is kept short, so that it's easy to pass to a friend.
 pub fn random_herd() -> u32 { u32(Random.below(10_000)) }
 
-pub fn App.new(herd_number: u32) -> App { App { drive: Drive.new(herd_number) } }
+pub fn App.new(herd_number: u32) -> App {
+  App { herd_number, drive: Drive.new(herd_number), dialog: :help }
+}
 
-pub fn App.is_running(self) -> Bool { not @is_paused and @drive.ending() is none }
+pub fn App.start_over(edit self, herd_number: u32) {
+  self = App { herd_number, drive: Drive.new(herd_number), earlier_best: @best_score() }
+}
+
+// Only a drive that was finished counts.
+pub fn App.best_score(self) -> Int {
+  if @drive.ending() is none { @earlier_best } else { max(@earlier_best, @drive.score()) }
+}
+
+pub fn App.is_running(self) -> Bool {
+  not @is_paused and @dialog is none and @drive.ending() is none
+}
 
 pub fn App.advance(edit self) {
   ticks = if @is_fast { fast_ticks } else { 1 }

@@ -2,14 +2,13 @@
 import extra/term_ui as ui
 import extra/tui { Color, Key, Run, Style }
 import ./app { App, Choice }
+import ./dialogs { captioned, panel_style }
 import ./drive { Drive }
 import ./field { ticks_per_second }
 import ./herd { head_count }
 import ./picture
 
 const notice_time = 3s
-const bar = Style { color: :rgb(200, 190, 170), background: :rgb(28, 24, 20) }
-const strong = Style { color: picture.calm_color, bold: true }
 
 const choice_keys: [(Char, Choice); 6] = [
   ('1', :rider(:fierro)),
@@ -30,7 +29,7 @@ table Step | arrow: Key | letter: Char | east: i8 | south: i8 {
 
 // This runs again after every key or timer, so it changes the state only inside a handler.
 pub fn show(edit app: App) {
-  ui.column(height: :fill, style: bar, () => {
+  ui.column(height: :fill, style: panel_style, () => {
     scoreboard(app.drive)
     ui.canvas((edit frame) => picture.draw(edit frame, app.drive, app.chosen_riders()))
     status_line(app)
@@ -38,6 +37,7 @@ pub fn show(edit app: App) {
   })
 
   handle_keys(edit app)
+  dialogs.show(edit app)
   if app.is_running() and ui.every("tick", 1s / ticks_per_second) { app.advance() }
   if not app.notice.is_empty() and ui.after(app.notice, notice_time) { app.notice.clear() }
 }
@@ -55,7 +55,8 @@ fn handle_keys(edit app: App) {
   if ui.is_pressed(:char('x')) { app.clear_beats() }
   if ui.is_pressed(:char(' ')) { app.is_paused = not app.is_paused }
   if ui.is_pressed(:char('f')) { app.is_fast = not app.is_fast }
-  if ui.is_pressed(:char('q')) { ui.quit() }
+  if ui.is_pressed(:char('?')) { app.dialog = :help }
+  if ui.is_pressed(:char('q')) { app.dialog = :leaving }
 }
 
 fn scoreboard(drive: Drive) {
@@ -113,7 +114,7 @@ fn latest_news(app: App) -> (Text, Color) {
 
   (
     if walking > head_count / 5 { "The herd is walking quietly." } else { "The herd is grazing." },
-    bar.color,
+    panel_style.color,
   )
 }
 
@@ -124,16 +125,5 @@ fn key_line(choice: Choice) {
     [("0-5", "choose"), ("←↑↓→", "post"), ("wasd", "beat"), ("x", "stand")]
   }
 
-  captioned(orders + [("space", "pause"), ("f", "fast"), ("q", "quit")])
-}
-
-// Draws a row of numbers or keys, each with its caption.
-fn captioned(items: [(Text, Text)]) {
-  var runs = List<Run>()
-  for (item, caption) in items {
-    runs.push(Run { text: " {item} ", style: strong })
-    runs.push(Run { text: caption })
-  }
-
-  ui.styled_text(runs, wraps: false)
+  captioned(orders + [("space", "pause"), ("f", "fast"), ("?", "help"), ("q", "quit")])
 }

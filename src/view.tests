@@ -9,7 +9,13 @@ const left = "\x1b[D"
 type Player { app: App, session: ui.Session }
 
 fn Player.new() -> Player {
-  Player { app: App.new(1), session: ui.Session.new((80, 24)) }
+  var player = Player.at_start((80, 24))
+  _ = player.press("\r")
+  player
+}
+
+fn Player.at_start(size: (Int, Int)) -> Player {
+  Player { app: App.new(1), session: ui.Session.new(size) }
 }
 
 // Returns the text on the screen after these keys.
@@ -80,4 +86,59 @@ test "the player is warned before the herd circles" {
   for _ in 0..40 { news.add(player.wait(1).lines()[22]) }
   (earlier, later) = news.cut_text("circling!")
   expect earlier.contains("uneasy") and later is not none
+}
+
+test "the game opens with its help, and the day waits for it" {
+  var player = Player.at_start((80, 24))
+  screen = player.wait(10)
+  expect screen.contains("blind spot") and screen.contains("Enter ride") and screen.contains("5:00")
+  expect not player.press("\r").contains("blind spot") and player.press("?").contains("blind spot")
+}
+
+test "q asks before it quits" {
+  var player = Player.new()
+  expect player.press("q").contains("Leave the herd?")
+  expect not player.press("\x1b").contains("Leave the herd?") and not player.session.has_quit()
+  _ = player.press("qy")
+  expect player.session.has_quit()
+}
+
+test "a day played by the keys ends with its results, and can be played again" {
+  set_time_limit(120s)
+  var player = Player.new()
+  _ = player.press("4{up.repeat(6)}{left.repeat(4)}5{down.repeat(6)}{left.repeat(4)}")
+  _ = player.press(
+    "1{right.repeat(5)}{down.repeat(2)}wwwwddd3{right.repeat(5)}{up.repeat(2)}ssssddd"
+  )
+  _ = player.press("2{right.repeat(4)}{up.repeat(3)}ssssss0")
+  while player.app.is_running() {
+    for _ in 0..100 { player.app.advance() }
+    beyond = player.app.drive.herd.cattle.count(animal => animal.spot.x >= 58_000)
+    expect player.press(right).starts_with(" {beyond}/200 beyond the gate")
+  }
+
+  points = player.app.drive.score()
+  expect player.app.drive.herd.tally() > 150
+  expect player.press("").contains("{points} points. Your best so far is {points}")
+  expect player.press("").contains("Herd 1: ") and not player.press("").contains("…")
+  expect player.press("r").contains("5:00") and player.app.best_score() == points
+  expect player.app.drive.herd == Drive.new(1).herd
+}
+
+type Width = Int where 0 <= it <= 100
+type Height = Int where 0 <= it <= 30
+
+test "any keys can be pressed on a screen of any size" (
+  choices: [u8; 24],
+  columns: Width,
+  rows: Height,
+) {
+  var player = Player.at_start((columns, rows))
+  _ = player.press("\r")
+  for choice in choices {
+    events = player.session.active_events()
+    player.session.send_event(events[choice % events.size])
+    expect player.wait(1).lines().size <= rows
+    if player.session.has_quit() { return }
+  }
 }

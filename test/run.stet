@@ -28,10 +28,11 @@ fn main() {
   :started(child) = exec.start(program, options) else panic("it didn't start")
   terminal = Exec.stream(child, :input) else panic("it has no terminal")
   var screen = tui.Pane.new(80, 24, 0)
-  wait_for(terminal, edit screen, "0/200")
-  terminal.add("1".bytes)
+  wait_for(terminal, edit screen, "One Gate on the Pampas")
+  terminal.add("\r1f".bytes)
   wait_for(terminal, edit screen, "Fierro")
-  terminal.add("q".bytes)
+  wait_for(terminal, edit screen, "4:4")  // The day is passing.
+  terminal.add("qy".bytes)
 
   // Read to the end, since it can't end while the terminal's buffer is full.
   while tasks.limit_waits(10s, () => terminal.next()) is not none {}

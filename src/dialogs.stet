@@ -1,0 +1,125 @@
+// The boxes that open over the field. The day stands still while one is open.
+import extra/term_ui as ui
+import extra/tui { Color, Run, Style }
+import ./app { App, random_herd }
+import ./drive { Ending }
+import ./herd { head_count }
+import ./picture
+import ./score { Percent }
+
+// The colors of all that isn't the field. They're dark, so that the field's colors show up on them.
+pub const panel_style = Style { color: :rgb(200, 190, 170), background: :rgb(28, 24, 20) }
+
+pub fn show(edit app: App) {
+  if app.drive.ending() is some(ending) { return results(edit app, ending) }
+  match app.dialog {
+    some(:help) => help(edit app)
+    some(:leaving) => confirm_leaving(edit app)
+    none => {}
+  }
+}
+
+fn help(edit app: App) {
+  box("One Gate on the Pampas", 76, () => {
+    ui.text("Ease {head_count} cattle through the gate before dusk. Calm work scores best.")
+    ui.separator()
+    ui.text("""
+      Come BEHIND an animal's shoulder and it walks on. Come AHEAD of it and
+      it turns back. Right on its tail you're in its blind spot, so ride a
+      beat across the back of the herd. The rest follow those they can see.
+      Work with the edge of the pale ring. Press too hard and they circle.
+      """)
+    ui.separator()
+    ui.row(gap: 3, () => {
+      symbol("→", picture.calm_color, "cattle")
+      symbol(">", picture.calm_color, "calf")
+      symbol("!", picture.searching_color, "cow seeking her calf")
+      symbol("●··○", picture.poncho(:cruz), "post and beat")
+    })
+
+    ui.row(gap: 3, () => {
+      symbol("→", picture.unaware_color, "can't see your rider")
+      symbol("→", picture.uneasy_color, "uneasy")
+      symbol("→", picture.circling_color, "circling")
+    })
+
+    ui.separator()
+    symbol("1 2 3 ", picture.calm_color, "choose a rider, or 0 for all three")
+    symbol("4 5   ", picture.calm_color, "choose a fence wing. Open them wide to make a funnel")
+    symbol("←↑↓→  ", picture.calm_color, "move the rider's post, or the wing's tip")
+    symbol("wasd  ", picture.calm_color, "stretch a beat out from the post. x clears it")
+    symbol("space ", picture.calm_color, "pause, to give orders at leisure. f runs the day faster")
+    ui.separator()
+    captioned([("Enter", "ride")])
+    if ui.is_pressed(:enter) or ui.is_pressed(:escape) or ui.is_pressed(:char('?')) {
+      app.dialog = none
+    }
+
+    if ui.is_pressed(:char('q')) { app.dialog = :leaving }
+  })
+}
+
+// q is beside the keys for a beat, so it asks first.
+fn confirm_leaving(edit app: App) {
+  box("Leave the herd?", 44, () => {
+    captioned([("y", "quit "), ("r", "start over "), ("Esc", "ride on")])
+    if ui.is_pressed(:char('y')) { ui.quit() }
+    if ui.is_pressed(:char('r')) { app.start_over(app.herd_number) }
+    if ui.is_pressed(:escape) or ui.is_pressed(:char('n')) { app.dialog = none }
+  })
+}
+
+fn results(edit app: App, ending: Ending) {
+  title = match ending {
+    :all_through => "All through"
+    :dusk => "Dusk"
+  }
+
+  box("Herd {app.herd_number}: {title}", 56, () => {
+    ui.text(verdict(ending, app.drive.calm()))
+    ui.separator()
+    captioned([("{app.drive.herd.tally()}", "of {head_count} beyond the gate")])
+    captioned([("{app.drive.calm()}%", "calm")])
+    captioned([("{app.drive.score()}", "points. Your best so far is {app.best_score()}")])
+    ui.separator()
+    captioned([("r", "same herd again "), ("n", "new herd "), ("q", "quit")])
+    if ui.is_pressed(:char('r')) { app.start_over(app.herd_number) }
+    if ui.is_pressed(:char('n')) { app.start_over(random_herd()) }
+    if ui.is_pressed(:char('q')) { ui.quit() }
+  })
+}
+
+table verdict(ending: Ending, calm: Percent) -> Str {
+  :all_through | 90..=100 => "The cattle think it was their own idea."
+  :all_through | 60..=89  => "A fair day's work. Put the kettle on for mate."
+  :all_through | _        => "They're through, but they ran off a week's grass."
+  :dusk        | 60..=100 => "Quietly done, but the light didn't wait."
+  :dusk        | _        => "All dust and bellowing. Slow is fast, gaucho."
+}
+
+fn box(title: Str, columns: Size, children: fn()) {
+  ui.dialog(
+    title,
+    title,
+    width: :fixed(columns),
+    () => ui.column(padding: (1, 0), style: panel_style, children),
+  )
+}
+
+fn symbol(glyph: Str, color: Color, meaning: Str) {
+  ui.styled_text([
+    Run { text: glyph, style: Style { color, bold: true } },
+    Run { text: " {meaning}" },
+  ])
+}
+
+// Draws a row of numbers or keys, each with its caption.
+pub fn captioned(items: [(Text, Text)]) {
+  var runs = List<Run>()
+  for (item, caption) in items {
+    runs.push(Run { text: " {item} ", style: Style { color: picture.calm_color, bold: true } })
+    runs.push(Run { text: caption })
+  }
+
+  ui.styled_text(runs, wraps: false)
+}
