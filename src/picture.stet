@@ -145,7 +145,7 @@ fn Ground.draw_grass(self, edit frame: Frame) {
 }
 
 fn Ground.draw_fence(self, edit frame: Frame) {
-  north = @cell_of(Wing.north.gatepost()).row - 1
+  north = @cell_of(Spot { x: fence_x, y: field.gate_north - 1 }).row
   south = @cell_of(Wing.south.gatepost()).row
   for row in 0..@rows {
     if north < row < south { continue }
