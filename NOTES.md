@@ -14,3 +14,18 @@
 5. A separated cow tries to rejoin her calf.
 6. Too much pressure makes the herd circle, and calm work scores better than rough work.
 7. The whole herd can be brought through before dusk, and it doesn't get there by itself.
+
+## Other rules
+- An animal sees all around but for 60 degrees behind it. Fences and other cattle hide nothing.
+- It heeds riders within 11 m and cattle within 12 m. A cow knows her own calf at any distance. The
+  field is 80 m by 42 m.
+- If several riders are near, the nearest that it sees decides whether it turns back.
+- Twenty of the two hundred are calves. A cow is separated if hers is over 5 m away, or behind the
+  fence or a wing. She looks around when it has been out of sight for six seconds.
+- A circling animal can't be steered, and a circling cow doesn't seek her calf until she settles.
+- Cattle steer away from each other but don't collide, so in a pressed herd several share one cell
+  of the screen.
+- Cattle balk at the gate, and move clear of it once they're through.
+- Riders pass over the wings. A beat reaches at most 14 m from its post along each axis.
+- A wing is straight, at most 24 m long, and stays on its own half of the near paddock.
+- The day ends as soon as all two hundred are through. The best score lasts until the program ends.
