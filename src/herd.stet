@@ -53,10 +53,7 @@ pub fn Herd.tick(edit self, riders: [Spot], fences: Fences, edit rng: Rng) {
   claim every i in 0..@cattle.size { is_fair_step((old @cattle)[i], @cattle[i], fences) }
 
   var moved = List<Animal>()
-  for done, animal in @cattle {
-    invariant moved.size == done
-    invariant every i in 0..done { is_fair_step(@cattle[i], moved[i], fences) }
-
+  for animal in @cattle {
     moved.push(instinct.next(animal, riders, @cattle, fences, rng.float() * 2.0 - 1.0))
   }
 

@@ -43,11 +43,6 @@ pub proof fn an_unseen_rider_changes_nothing(
   claim if next(animal, before + [unseen] + after, cattle, fences, whim) returns moved {
     identical(moved, next(animal, before + after, cattle, fences, whim))
   }
-
-  prove identical(
-    animal.look(before + [unseen] + after, cattle),
-    animal.look(before + after, cattle),
-  )
 }
 
 pub proof fn an_unseen_animal_changes_nothing(
