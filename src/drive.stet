@@ -1,5 +1,4 @@
 // One afternoon's work, from the first step until dusk or the last animal.
-import arrays
 import random { Rng }
 import ./fences { Fences, Wing }
 import ./field { Vector, at, ticks_per_second }
@@ -35,7 +34,8 @@ pub type Drive {
 pub fn Drive.new(seed: Int) -> Drive {
   var rng = random.new(seed)
   herd = Herd.new(edit rng)
-  Drive { herd, riders: arrays.map([7.0, 21.0, 35.0], y => Rider.new(at(3.0, y))), rng }
+  riders = [Rider.new(at(3.0, 7.0)), Rider.new(at(3.0, 21.0)), Rider.new(at(3.0, 35.0))]
+  Drive { herd, riders, rng }
 }
 
 pub fn Drive.ending(self) -> Ending? {
