@@ -76,3 +76,14 @@ pub fn Animal.look(self, riders: [Spot], cattle: [Animal]) -> Sight {
     cattle: cattle.filter(other => @notices(other)),
   }
 }
+
+pub proof fn unseen_cattle_are_not_noticed(animal: Animal, cattle: [Animal]) {
+  claim identical(
+    cattle.filter(other => animal.can_see(other.spot)).filter(other => animal.notices(other)),
+    cattle.filter(other => animal.notices(other)),
+  )
+
+  if cattle.size > 0 {
+    unseen_cattle_are_not_noticed(animal, cattle[..cattle.size - 1])
+  }
+}

@@ -51,13 +51,49 @@ pub fn Herd.tally(self) -> Size {
 pub fn Herd.tick(edit self, riders: [Spot], fences: Fences, edit rng: Rng) {
   claim @cattle.size == (old @cattle).size
   claim every i in 0..@cattle.size { is_fair_step((old @cattle)[i], @cattle[i], fences) }
+  claim moved_by_sight(old @cattle, @cattle, riders, fences, old rng)
+
+  // Nor can anything unseen reach an animal by way of its later whims.
+  claim identical(rng, after_whims(old rng, @cattle.size))
 
   var moved = List<Animal>()
-  for animal in @cattle {
-    moved.push(instinct.next(animal, riders, @cattle, fences, rng.float() * 2.0 - 1.0))
+  for i, animal in @cattle {
+    invariant moved.size == i and identical(rng, after_whims(old rng, i))
+    invariant moved_by_sight(@cattle, moved, riders, fences, old rng)
+
+    whim = draw_whim(edit rng)
+    moved.push(instinct.next(animal, riders, @cattle, fences, whim))
+    proof instinct.only_what_is_seen_counts(animal, riders, @cattle, fences, whim)
   }
 
   @cattle = moved
+}
+
+fn draw_whim(edit rng: Rng) -> F64 { rng.float() * 2.0 - 1.0 }
+
+// This is `draw_whim` for claims, which can't edit a generator.
+fn whim_and_rest(take rng: Rng) -> (F64, Rng) {
+  whim = draw_whim(edit rng)
+  (whim, rng)
+}
+
+spec fn after_whims(rng: Rng, count: Int) -> Rng {
+  if count <= 0 { rng } else { whim_and_rest(after_whims(rng, count - 1)).1 }
+}
+
+// Each animal has done just what it would have in a field that held only what it could see, on a
+// whim that came from the generator alone.
+pub spec fn moved_by_sight(
+  before: [Animal],
+  after: [Animal],
+  riders: [Spot],
+  fences: Fences,
+  rng: Rng,
+) -> Bool {
+  after.size <= before.size and every i in 0..after.size {
+    whim = whim_and_rest(after_whims(rng, i)).0
+    instinct.is_move_by_sight(before[i], after[i], riders, before, fences, whim)
+  }
 }
 
 // It's the same animal, it has changed sides only between the gateposts, and it has crossed no

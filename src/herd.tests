@@ -18,6 +18,18 @@ test "the tally rises when an animal goes through, and falls when it comes back"
   expect herd.tally() == 0
 }
 
+fn Herd.after_ticks(take self, ticks: Int, riders: [Spot]) -> Herd {
+  var rng = random.new(1)
+  for _ in 0..ticks { @tick(riders, Fences.new(), edit rng) }
+  self
+}
+
+test "a rider two meters off frightens an animal only if it sees him" {
+  herd = Herd { cattle: [Animal { id: 0, spot: at(25.0, 20.0), heading: direction(0.0) }] }
+  expect herd.after_ticks(10, [at(23.0, 20.0)]) == herd.after_ticks(10, [])
+  expect herd.after_ticks(10, [at(25.0, 22.0)]).cattle[0].stress > 0.1
+}
+
 test "a herd that's left alone drifts, but stays on the near side" {
   var rng = random.new(1)
   start = Herd.new(edit rng)

@@ -1,6 +1,6 @@
 // What an animal does about what it sees. Each instinct gives an urge, which is a velocity in
 // meters a second, and the animal follows their sum.
-import ./animal { Animal, CalfMemory, Sight, Turn }
+import ./animal { Animal, CalfMemory, Sight, Turn, unseen_cattle_are_not_noticed }
 import ./fences { Fences }
 import ./field { Spot, Vector, direction, meter, middle_of, tick_seconds, ticks_per_second }
 import ./gait
@@ -26,6 +26,39 @@ const patience_ticks = 6 * ticks_per_second
 // Returns the animal a tick later. `whim`, from -1 to 1, is which way it feels like wandering.
 pub fn next(animal: Animal, riders: [Spot], cattle: [Animal], fences: Fences, whim: F64) -> Animal {
   react(animal, animal.look(riders, cattle), fences, whim)
+}
+
+// Whether `moved` is just what the animal would become if all that it can't see were taken away.
+pub spec fn is_move_by_sight(
+  animal: Animal,
+  moved: Animal,
+  riders: [Spot],
+  cattle: [Animal],
+  fences: Fences,
+  whim: F64,
+) -> Bool {
+  seen_riders = riders.filter(rider => animal.can_see(rider))
+  seen_cattle = cattle.filter(other => animal.can_see(other.spot))
+  max(riders.size, cattle.size) <= Size.max_items()
+    and next(animal, seen_riders, seen_cattle, fences, whim) returns _
+    and identical(moved, next(animal, seen_riders, seen_cattle, fences, whim))
+}
+
+pub proof fn only_what_is_seen_counts(
+  animal: Animal,
+  riders: [Spot],
+  cattle: [Animal],
+  fences: Fences,
+  whim: F64,
+) {
+  claim if next(animal, riders, cattle, fences, whim) returns moved {
+    is_move_by_sight(animal, moved, riders, cattle, fences, whim)
+  }
+
+  seen_riders = riders.filter(rider => animal.can_see(rider))
+  seen_cattle = cattle.filter(other => animal.can_see(other.spot))
+  unseen_cattle_are_not_noticed(animal, cattle)
+  prove identical(animal.look(riders, cattle), animal.look(seen_riders, seen_cattle))
 }
 
 pub proof fn an_unseen_rider_changes_nothing(
