@@ -2,7 +2,7 @@
 import random { Rng }
 import ./fences { Fences, Wing }
 import ./field { Vector, at, ticks_per_second }
-import ./herd { Herd, head_count }
+import ./herd { Herd, head_count, is_fair_step, moved_by_sight }
 import ./rider { Rider }
 import ./score { Percent }
 
@@ -49,11 +49,30 @@ pub fn Drive.tick(edit self) {
     identical(self, old self)
   }
 
+  // Each rider takes one stride, and the cattle respond to the riders where they then are.
+  claim if (old self).ending() is none {
+    spots = [@riders[0].spot, @riders[1].spot, @riders[2].spot]
+    moved_by_sight(old @herd.cattle, @herd.cattle, spots, @fences, old @rng)
+      and every i in 0..3 { @riders[i] == after_stride((old @riders)[i]) }
+  }
+
+  // The fences that stop them are the ones that the player has set.
+  claim @fences == old @fences
+  claim every i in 0..head_count {
+    is_fair_step((old @herd.cattle)[i], @herd.cattle[i], @fences)
+  }
+
   if @ending() is not none { return }
   for edit rider in @riders { rider.tick() }
   @herd.tick(@riders.map(rider => rider.spot), @fences, edit @rng)
   @strain += @herd.cattle.sum(animal => animal.stress)
   @ticks_left -= 1
+}
+
+// This is `Rider.tick` for claims, which can't edit a rider.
+fn after_stride(take rider: Rider) -> Rider {
+  rider.tick()
+  rider
 }
 
 // Carries a wing's tip this many meters, or fails with a fences.Refusal.

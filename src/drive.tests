@@ -91,3 +91,17 @@ test "with no orders, dusk falls on a herd that's still on the near side" {
   drive.tick()
   expect drive.ending() == :dusk and drive.herd.tally() < 20
 }
+
+test "cattle heed a rider where he is, and not at the post that he's riding to" {
+  var sent = Drive.new(1), left_alone = Drive.new(1)
+  sent.riders[each(0..3)].move_post(28, 0)
+  for _ in 0..3 {
+    sent.tick()
+    left_alone.tick()
+  }
+
+  expect sent.riders != left_alone.riders and sent.herd == left_alone.herd
+
+  for _ in 0..60 { sent.tick() }
+  expect sent.herd.cattle.any(animal => animal.mood() is not :calm)
+}

@@ -98,7 +98,7 @@ pub spec fn moved_by_sight(
 
 // It's the same animal, it has changed sides only between the gateposts, and it has crossed no
 // wing.
-spec fn is_fair_step(before: Animal, after: Animal, fences: Fences) -> Bool {
+pub spec fn is_fair_step(before: Animal, after: Animal, fences: Fences) -> Bool {
   (from, to) = (before.spot, after.spot)
   kept_its_side = (from.x < fence_x) == (to.x < fence_x)
   is_in_gateway = gate_north < from.y < gate_south and gate_north < to.y < gate_south
