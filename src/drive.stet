@@ -1,6 +1,6 @@
 // One afternoon's work, from the first step until dusk or the last animal.
 import random { Rng }
-import ./fences { Fences, Wing }
+import ./fences { Fences, Wing, can_reach }
 import ./field { Vector, at, ticks_per_second }
 import ./herd { Herd, head_count, is_fair_step, moved_by_sight }
 import ./rider { Rider }
@@ -77,6 +77,17 @@ fn after_stride(take rider: Rider) -> Rider {
 
 // Carries a wing's tip this many meters, or fails with a fences.Refusal.
 pub fn Drive.move_wing(edit self, wing: Wing, east: i8, south: i8) {
+  // Nothing but the wing moves, and a refusal changes nothing.
+  claim identical(self, Drive { ..old self, fences: @fences })
+  claim if fails { @fences == old @fences }
+
+  // The wing goes where it was sent, unless that's out of its reach or over one of the herd.
+  spec goal = (old @fences).tip(wing).moved(Vector { x: F64(east), y: F64(south) })
+  claim if succeeds { @fences.tip(wing) == goal }
+  claim succeeds
+    == (can_reach(wing, goal)
+      and every animal in @herd.cattle { (old @fences).swings_clear_of(wing, goal, animal.spot) })
+
   tip = @fences.tip(wing).moved(Vector { x: F64(east), y: F64(south) })
   @fences.move_tip(wing, tip, @herd.cattle.map(animal => animal.spot))
 }

@@ -12,6 +12,23 @@ pub type Fences {
   north_tip: Spot = Spot { x: fence_x - 6 * meter, y: gate_north - 4 * meter },
   south_tip: Spot = Spot { x: fence_x - 6 * meter, y: gate_south + 4 * meter },
 }
+  claim can_reach(:north, @north_tip) and can_reach(:south, @south_tip)
+
+// A wing is at most 24 m long, and stays on its own half of the near paddock.
+pub spec fn can_reach(wing: Wing, tip: Spot) -> Bool {
+  (along, is_on_own_half) = match wing {
+    :north => (tip.y - gate_north, 2 * tip.y <= field.height)
+    :south => (tip.y - gate_south, 2 * tip.y >= field.height)
+  }
+
+  out = fence_x - tip.x
+  is_on_own_half and out >= 0 and out * out + along * along <= 24_000 * 24_000
+}
+
+// Whether the wing can be carried to `tip` without being swung over an animal, or put down on one.
+pub spec fn Fences.swings_clear_of(self, wing: Wing, tip: Spot, animal: Spot) -> Bool {
+  not is_in_triangle(animal, wing.gatepost(), @tip(wing), tip)
+}
 
 pub fn Wing.gatepost(self) -> Spot {
   Spot {
@@ -66,13 +83,12 @@ fn way_through_gate(from: Spot) -> Spot {
 // Carries a wing's free end to `tip`, or fails with a Refusal.
 pub fn Fences.move_tip(edit self, wing: Wing, tip: Spot, cattle: [Spot]) {
   claim if fails { self == old self } else { @tip(wing) == tip }
+  claim every other: Wing { other == wing or @tip(other) == (old self).tip(other) }
 
-  // A wing is never swung over an animal, or put down on one.
-  claim if succeeds {
-    every spot in cattle {
-      not is_in_triangle(spot, wing.gatepost(), (old self).tip(wing), tip)
-    }
-  }
+  // A wing is never swung over an animal, and no move is refused without cause.
+  claim succeeds
+    == (can_reach(wing, tip)
+      and every spot in cattle { (old self).swings_clear_of(wing, tip, spot) })
 
   post = wing.gatepost()
   is_past_middle = match wing {

@@ -67,6 +67,13 @@ test "the arrows move a wing, and a refusal is explained for a few seconds" {
   expect not player.wait(31).contains("this side of the fence")
 }
 
+test "the arrows can't carry a wing into the herd" {
+  var player = Player.new()
+  expect not player.press("4{left.repeat(7)}").contains("cattle in the way")
+  expect player.press(down).contains("cattle in the way")
+  expect player.app.drive.fences.tip(:north) == at(38.0, 14.0)
+}
+
 test "the arrows can roll a wing right up to its gatepost" {
   var player = Player.new()
   _ = player.press("4{down.repeat(2)}{right.repeat(3)}")
