@@ -45,7 +45,8 @@ proof fn equal_averages(a: Int, b: Int, c: Int, d: Int, s: Int, t: Int, n: Int) 
   require n > 0 and 0 <= s <= n and 0 <= t <= n
   require a * (n - s) + b * s == c * (n - t) + d * t
 
-  claim ranges_overlap(a, b, c, d)
+  // This can't call `ranges_overlap`, since a lemma's numbers may not fit in 64 bits.
+  claim min(a, b) <= max(c, d) and min(c, d) <= max(a, b)
 }
 
 // Whether the spot is inside the triangle or on its edge. The triangle may be flat.
@@ -57,4 +58,65 @@ pub fn is_in_triangle(spot: Spot, a: Spot, b: Spot, c: Spot) -> Bool {
     or segments_meet(a, b, spot, spot)
     or segments_meet(b, c, spot, spot)
     or segments_meet(c, a, spot, spot)
+}
+
+// No point of a triangle is missed: any weighted average of its corners is found to be in it.
+pub proof fn a_point_of_a_triangle_is_found(
+  spot: Spot,
+  a: Spot,
+  b: Spot,
+  c: Spot,
+  u: Int,
+  v: Int,
+  w: Int,
+) {
+  require u >= 0 and v >= 0 and w >= 0 and u + v + w > 0
+  require spot.x * (u + v + w) == a.x * u + b.x * v + c.x * w
+  require spot.y * (u + v + w) == a.y * u + b.y * v + c.y * w
+
+  claim is_in_triangle(spot, a, b, c)
+
+  n = u + v + w
+  area = side(a, b, c)
+  prove side(b, c, a) == area and side(c, a, b) == area
+  signs_agree(side(a, b, spot), n, area, w)
+  signs_agree(side(b, c, spot), n, area, u)
+  signs_agree(side(c, a, spot), n, area, v)
+
+  if w == 0 {
+    a_shared_point_is_found(a, b, spot, spot, v, 0, n)
+  } else if u == 0 {
+    a_shared_point_is_found(b, c, spot, spot, w, 0, n)
+  } else if v == 0 {
+    a_shared_point_is_found(c, a, spot, spot, u, 0, n)
+  } else if area == 0 {
+    // The triangle is flat, so the spot is on its longest edge.
+    an_average_is_in_range(spot.x, a.x, b.x, c.x, u, v, w)
+    an_average_is_in_range(spot.y, a.y, b.y, c.y, u, v, w)
+    on_a_line_one_range_is_enough(a, b, spot)
+    on_a_line_one_range_is_enough(b, c, spot)
+    on_a_line_one_range_is_enough(c, a, spot)
+  }
+}
+
+proof fn signs_agree(part: Int, n: Int, whole: Int, weight: Int) {
+  require n > 0 and weight >= 0 and part * n == whole * weight
+
+  claim if weight > 0 { (part > 0) == (whole > 0) and (part < 0) == (whole < 0) }
+}
+
+proof fn an_average_is_in_range(mean: Int, a: Int, b: Int, c: Int, u: Int, v: Int, w: Int) {
+  require u >= 0 and v >= 0 and w >= 0 and u + v + w > 0
+  require mean * (u + v + w) == a * u + b * v + c * w
+
+  claim mean >= a or mean >= b or mean >= c
+  claim mean <= a or mean <= b or mean <= c
+}
+
+proof fn on_a_line_one_range_is_enough(a: Spot, b: Spot, spot: Spot) {
+  require side(a, b, spot) == 0
+
+  claim if a.x != b.x and min(a.x, b.x) <= spot.x <= max(a.x, b.x) {
+    min(a.y, b.y) <= spot.y <= max(a.y, b.y)
+  }
 }
