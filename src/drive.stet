@@ -1,7 +1,7 @@
 // One afternoon's work, from the first step until dusk or the last animal.
 import random { Rng }
 import ./fences { Fences, Wing, can_reach }
-import ./field { Vector, at, ticks_per_second }
+import ./field { Vector, at, fence_x, ticks_per_second }
 import ./herd { Herd, head_count, is_fair_step, moved_by_sight }
 import ./rider { Rider }
 import ./score { Percent }
@@ -39,6 +39,10 @@ pub fn Drive.new(seed: Int) -> Drive {
 }
 
 pub fn Drive.ending(self) -> Ending? {
+  spec all_through = every animal in @herd.cattle { animal.spot.x >= fence_x }
+  claim (result == :all_through) == all_through
+  claim (result == :dusk) == (@ticks_left == 0 and not all_through)
+
   if @herd.tally() == head_count { :all_through } else if @ticks_left == 0 { :dusk } else { none }
 }
 
@@ -60,6 +64,11 @@ pub fn Drive.tick(edit self) {
   claim @fences == old @fences
   claim every i in 0..head_count {
     is_fair_step((old @herd.cattle)[i], @herd.cattle[i], @fences)
+  }
+
+  // Every animal's stress counts against the calm.
+  claim if (old self).ending() is none {
+    identical(@strain, old @strain + @herd.cattle.sum(animal => animal.stress))
   }
 
   if @ending() is not none { return }
@@ -98,6 +107,34 @@ pub fn Drive.calm(self) -> Percent {
 }
 
 pub fn Drive.score(self) -> Int {
+  // Each head is worth 2 to 10 points, and only finishing before dusk adds to that.
+  spec is_early = @herd.tally() == 200 and @ticks_left > 0
+  claim 2 * @herd.tally() <= result <= 10 * @herd.tally() + if is_early { 200 } else { 0 }
+  claim if not is_early { result == score.points(@herd.tally(), @calm(), 0) }
+
   to_spare = if @ending() == :all_through { @ticks_left * 100 / day_ticks } else { 0 }
   score.points(@herd.tally(), @calm(), to_spare)
+}
+
+pub proof fn a_better_drive_never_scores_less(better: Drive, worse: Drive) {
+  require better.herd.tally() >= worse.herd.tally()
+  require better.calm() >= worse.calm()
+  require better.ticks_left >= worse.ticks_left
+
+  claim better.score() >= worse.score()
+}
+
+// Three seconds are worth a point, if the herd was at least half calm.
+pub proof fn finishing_sooner_scores_more(sooner: Drive, later: Drive) {
+  require sooner.ending() == :all_through and later.ending() == :all_through
+  require sooner.calm() == later.calm() and sooner.calm() >= 50
+  require sooner.ticks_left >= later.ticks_left + 3 * ticks_per_second
+
+  claim sooner.score() > later.score()
+}
+
+pub proof fn calm_work_beats_rough_work(calm: Drive, rough: Drive) {
+  require calm.ending() == :all_through and calm.calm() >= rough.calm() + 13
+
+  claim calm.score() > rough.score()
 }

@@ -105,3 +105,8 @@ test "cattle heed a rider where he is, and not at the post that he's riding to" 
   for _ in 0..60 { sent.tick() }
   expect sent.herd.cattle.any(animal => animal.mood() is not :calm)
 }
+
+test "the calm halves for each 30 seconds that the whole herd spends at full stress" {
+  (seconds, calm) = each((0, 100), (15, 71), (30, 50), (60, 25), (300, 0))
+  expect Drive { ..Drive.new(1), strain: F64(seconds * 10 * 200) }.calm() == calm
+}
