@@ -64,6 +64,48 @@ pub fn Spot.moved(self, offset: Vector) -> Spot {
   }
 }
 
+// However its floats round, a stride toward a further spot doesn't end east of both spots.
+pub proof fn a_stride_does_not_overshoot(from: Spot, to: Spot, stride: F64) {
+  require 0.01 <= stride < from.distance_to(to)
+
+  claim from.moved(from.direction_to(to) * stride).x <= max(from.x, to.x)
+
+  (east, distance) = (from.offset_to(to).x, from.distance_to(to))
+  step = from.direction_to(to) * stride
+  prove 0.01 <= distance <= 200.0
+  prove -80.0 <= east <= 80.0
+  a_shorter_step_keeps_within(from.offset_to(to), stride)
+  prove if east >= 0.0 { F64(from.x) + step.x * F64(meter) <= F64(to.x) + 0.1 }
+  prove if east <= 0.0 { F64(from.x) + step.x * F64(meter) <= F64(from.x) + 0.1 }
+  rounds_to_at_most(F64(from.x) + step.x * F64(meter), if east >= 0.0 { to.x } else { from.x })
+}
+
+proof fn a_shorter_step_keeps_within(offset: Vector, stride: F64) {
+  require -80.0 <= offset.x <= 80.0 and 0.01 <= stride < offset.length() <= 200.0
+
+  spec step = offset.normalize_or_zero() * stride
+  claim if offset.x >= 0.0 { -1e-6 <= step.x <= offset.x + 1e-6 }
+  claim if offset.x <= 0.0 { offset.x - 1e-6 <= step.x <= 1e-6 }
+
+  scaling_down_keeps_within(offset.x, offset.length(), stride)
+}
+
+proof fn scaling_down_keeps_within(x: F64, length: F64, stride: F64) {
+  require -80.0 <= x <= 80.0 and 0.01 <= stride < length <= 200.0
+
+  claim if x >= 0.0 { -1e-6 <= x / length * stride <= x + 1e-6 }
+  claim if x <= 0.0 { x - 1e-6 <= x / length * stride <= 1e-6 }
+}
+
+proof fn rounds_to_at_most(x: F64, limit: X) {
+  require -1e6 <= x <= F64(limit) + 0.1
+
+  claim x.round().to_int_clamped(0, width - 1) <= limit
+
+  prove x.round() <= F64(limit) + 0.7
+  prove x.round() < F64(limit + 1)
+}
+
 expect at(1.0, 2.0).distance_to(at(4.0, 6.0)) == 5.0
 expect at(-3.0, 99.0) == Spot { x: 0, y: height - 1 }
 expect at(58.0, 0.0).is_beyond_gate() and not at(57.999, 0.0).is_beyond_gate()

@@ -15,8 +15,11 @@ pub type Rider {
   pub readonly beat_end: Spot,
   is_riding_out: Bool = false,
 }
-  // A beat is short, and all on the near side of the fence.
-  claim is_short(@post, @beat_end) and @post.x < fence_x and @beat_end.x < fence_x
+  // A beat is short.
+  claim (@beat_end.x - @post.x).abs() <= 14_000 and (@beat_end.y - @post.y).abs() <= 14_000
+
+  // He and all of his beat are on the near side of the fence.
+  claim @spot.x < fence_x and @post.x < fence_x and @beat_end.x < fence_x
 
 fn is_short(post: Spot, end: Spot) -> Bool {
   (end.x - post.x).abs() <= beat_reach and (end.y - post.y).abs() <= beat_reach
@@ -58,6 +61,7 @@ pub fn Rider.tick(edit self) {
   is_catching_up = distance > @post.distance_to(@beat_end) + 2.0
   stride = (if is_catching_up { trot } else { walk }) * tick_seconds
   if distance > stride {
+    proof field.a_stride_does_not_overshoot(@spot, goal, stride)
     @spot = @spot.moved(@spot.direction_to(goal) * stride)
   } else {
     @spot = goal

@@ -34,3 +34,28 @@ test "a beat is short, and moves with its post as far as the fence" {
   rider.move_post(100, -2)
   expect (rider.post, rider.beat_end) == (at(57.0, 19.0), at(57.0, 33.0))
 }
+
+type Order = move_post(i8, i8) | stretch_beat(i8, i8) | clear_beat | ride(u8)
+
+test "whatever his orders, a rider never outruns a trot, and ends up on his beat" (
+  orders: List<Order>,
+) {
+  var rider = Rider.new(at(50.0, 21.0))
+  for order in orders {
+    var last = rider.spot
+    match order {
+      :move_post(east, south) => rider.move_post(east, south)
+      :stretch_beat(east, south) => _ = rider.stretch_beat(east, south)
+      :clear_beat => rider.clear_beat()
+      :ride(ticks) => for spot in rider.ride(ticks) {
+        expect last.is_within(601, spot)
+        last = spot
+      }
+    }
+
+    expect rider.spot == last
+  }
+
+  trail = rider.ride(400)
+  expect trail.has(rider.post) and trail.has(rider.beat_end)
+}
