@@ -70,11 +70,20 @@ pub fn Animal.look(self, riders: [Spot], cattle: [Animal]) -> Sight {
   }
 
   claim every other in result.cattle { @can_see(other.spot) }
+  claim identical(result.cattle, cattle.filter(other => @should_heed(other)))
 
   Sight {
     riders: riders.filter(rider => @can_see(rider)),
     cattle: cattle.filter(other => @notices(other)),
   }
+}
+
+// Of the cattle in view, an animal heeds just those within 12 m, and a cow her own calf too.
+spec fn Animal.should_heed(self, other: Animal) -> Bool {
+  (east, south) = (other.spot.x - @spot.x, other.spot.y - @spot.y)
+  if not @can_see(other.spot) { return false }
+  if @kind is :cow(calf) and calf.id == other.id { return true }
+  other.id != @id and east * east + south * south <= 12_000 * 12_000
 }
 
 pub proof fn unseen_cattle_are_not_noticed(animal: Animal, cattle: [Animal]) {

@@ -24,3 +24,40 @@ test "an animal sees its neighbors, but not itself or those behind its tail or f
   expect sight.cattle.map(other => other.id) == [1, 3]
   expect sight.riders == [at(15.0, 25.0)]
 }
+
+test "the shoulder and the edge of the blind spot are right to a tenth of a degree" {
+  heading = facing(each(0, 37, 135, 270))
+  cow = Animal { id: 0, spot: at(20.0, 20.0), heading }
+  (degrees, expected) = each(
+    (89.9, Bearing.ahead_of_shoulder),
+    (90.1, Bearing.behind_shoulder),
+    (149.9, Bearing.behind_shoulder),
+    (150.1, Bearing.blind_spot),
+  )
+  way = heading.rotate(direction(F64(degrees).to_radians() * each(-1.0, 1.0)))
+  for meters in [0.5, 2.0, 11.0, 19.0] {
+    expect cow.bearing_of(cow.spot.moved(way * meters)) == expected
+  }
+}
+
+fn cow_with_calf(spot: Spot, last_seen: Spot) -> Animal {
+  Animal { id: 0, spot, heading: facing(0), kind: :cow(CalfMemory { id: 1, last_seen }) }
+}
+
+test "a cow sees cattle as far as 12 m, and her calf further, even through fences and each other" {
+  spots = [at(50.0, 15.0), at(79.0, 15.0), at(51.0, 15.0), at(62.0, 15.0), at(62.001, 15.0)]
+  cattle = List.filled_by(spots.size, id => Animal { id, spot: spots[id], heading: facing(0) })
+  expect cow_with_calf(spots[0], spots[1]).look([], cattle).cattle.map(other => other.id)
+    == [1, 2, 3]
+}
+
+test "a cow misses a calf that's over 5 m away, or behind the fence or a wing" {
+  (cow, calf, is_missed) = each(
+    (at(20.0, 20.0), at(25.0, 20.0), false),
+    (at(20.0, 20.0), at(25.001, 20.0), true),
+    (at(57.0, 21.0), at(59.0, 21.0), false),
+    (at(57.0, 5.0), at(59.0, 5.0), true),
+    (at(55.0, 15.0), at(55.0, 17.0), true),
+  )
+  expect cow_with_calf(cow, calf).misses_calf(Fences.new()) == is_missed
+}

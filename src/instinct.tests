@@ -84,3 +84,25 @@ test "a rider who comes along the boundary gets a stray out of a corner" {
   for x in 47..=57 { stray = after_ticks(20, stray, [at(F64(x), 41.0)], []) }
   expect stray.spot.distance_to(corner) > 6.0 and stray.mood() is :calm
 }
+
+test "an animal heeds a rider as far as 11 m, and a companion as far as 12 m" {
+  cow = cow_at(25.0, 20.0)
+  degrees = each(0, 60, -120)
+  alone = after_ticks(1, cow, [], [])
+  expect after_ticks(1, cow, [beside(cow, 10.99, degrees)], []) != alone
+  expect after_ticks(1, cow, [beside(cow, 11.01, degrees)], []) == alone
+
+  companion = Animal { ..cow, id: 1, spot: beside(cow, 11.99, degrees) }
+  stranger = Animal { ..cow, id: 1, spot: beside(cow, 12.01, degrees) }
+  expect after_ticks(1, cow, [], [companion]) != alone
+  expect after_ticks(1, cow, [], [stranger]) == alone
+}
+
+test "the nearest rider that an animal sees decides whether it turns back" {
+  cow = cow_at(25.0, 20.0)
+  (ahead, behind, turns) = each((7.0, 8.0, true), (8.0, 7.0, false))
+  riders = [beside(cow, ahead, 30), beside(cow, 3.0, 180), beside(cow, behind, -120)]
+  for listed in [copy riders[..], riders.reversed()] {
+    expect (after_ticks(1, cow, listed, []).turning_back is not none) == turns
+  }
+}
