@@ -3,6 +3,8 @@
 ## Open questions about the spec
 - An animal responds only to what it sees, yet a separated cow tries to rejoin her calf. What if she
   can't see it? Here she doesn't hear it or know where it is. She goes by where she last saw it.
+- What if a rider stands between a cow and her calf? Here he turns her back like any animal. She
+  keeps trying, but plans no way around him, so he can hold her off for as long as he stays.
 - May the gauchos ride through the gate? Here they stay on the near side of the fence.
 
 ## Rules that must always hold
@@ -22,6 +24,7 @@
 - If several riders are near, the nearest that it sees decides whether it turns back.
 - Twenty of the two hundred are calves. A cow is separated if hers is over 5 m away, or behind the
   fence or a wing. She looks around when it has been out of sight for six seconds.
+- A calf drifts toward its mother when it sees her within 12 m.
 - A circling animal can't be steered, and a circling cow doesn't seek her calf until she settles.
 - Cattle steer away from each other but don't collide, so in a pressed herd several share one cell
   of the screen.

@@ -58,12 +58,23 @@ fn separated_pair(cow: Spot, calf: Spot, angle: F64) -> Herd {
   }
 }
 
-fn is_reunited_within(seconds: Int, take herd: Herd, fences: Fences) -> Bool {
-  var rng = random.new(1)
+// This goes by where the calves are, and not by what their mothers believe.
+fn Herd.separated_cows(self, fences: Fences) -> List<Size> {
+  @cattle.filter_map(calf => {
+    :calf(mother) = calf.kind else return none
+    cow = @cattle[mother].spot
+    if cow.distance_to(calf.spot) < 5.0 and fences.allow(cow, calf.spot) { none } else { mother }
+  })
+}
+
+// Whether every cow has reached her calf by then.
+fn is_reunited_within(seconds: Int, take herd: Herd, fences: Fences, riders: [Spot] = []) -> Bool {
+  var rng = random.new(1), searching = herd.cattle.map(animal => animal.id)
   for _ in 0..seconds * 10 {
-    herd.tick([], fences, edit rng)
-    (cow, calf) = (herd.cattle[0].spot, herd.cattle[1].spot)
-    if cow.distance_to(calf) < 5.0 and fences.allow(cow, calf) { return true }
+    herd.tick(riders, fences, edit rng)
+    separated = herd.separated_cows(fences)
+    searching.retain(id => separated.has(id))
+    if searching.is_empty() { return true }
   }
 
   false
@@ -83,6 +94,41 @@ test "a cow finds her calf anywhere, even back through the gate and around a win
   ]
   (cow, calf) = (each(spots), each(spots))
   expect is_reunited_within(120, separated_pair(cow, calf, each(0.0, 2.0, 4.0)), fences)
+}
+
+// Returns a whole herd, whose cows or else whose calves have been set down along the far pasture.
+fn parted_at_the_gate(seed: Int, cows_are_through: Bool) -> Herd {
+  var rng = random.new(seed)
+  var herd = Herd.new(edit rng), y = 0.0
+  for edit animal in herd.cattle {
+    if (if cows_are_through { animal.kind is :cow(_) } else { animal.kind is :calf(_) }) {
+      y += 2.0
+      animal.spot = at(66.0, y)
+    }
+  }
+
+  herd
+}
+
+test "in a whole herd with riders about it, every cow finds her calf across the fence" {
+  set_time_limit(120s)
+  herd = parted_at_the_gate(each(1, 2), each(true, false))
+  riders = [at(9.0, 21.0), at(16.0, 4.0), at(46.0, 38.0)]
+  expect herd.separated_cows(Fences.new()).size == 20
+  expect is_reunited_within(90, herd, Fences.new(), riders)
+}
+
+test "cows who turn back for their calves come off the tally" {
+  set_time_limit(120s)
+  herd = parted_at_the_gate(1, true)
+  expect herd.tally() == 20 and herd.after_ticks(450, []).tally() == 0
+}
+
+test "a rider can hold a cow off her calf, but she goes to it once he's gone" {
+  rider = at(30.0, 20.0)
+  held = separated_pair(at(15.0, 20.0), at(45.0, 20.0), 0.0).after_ticks(150, [rider])
+  expect held.cattle[0].spot.x < 24_000
+  expect is_reunited_within(40, held, Fences.new())
 }
 
 // Returns how fast the cattle are going around the middle of the herd, in meters a second.

@@ -74,6 +74,23 @@ test "a cow heads for where she last saw her calf, and not for where it is" {
   expect after_ticks(200, cow, [], [calf]).spot.distance_to(calf.spot) < 5.0
 }
 
+test "a cow looks around once her calf has been out of sight for six seconds" {
+  cow = Animal { ..cow_at(25.0, 20.0), kind: :cow(CalfMemory { id: 1, last_seen: at(27.0, 20.0) }) }
+  expect after_ticks(60, cow, [], []).heading == east
+  expect after_ticks(61, cow, [], []).heading != east
+}
+
+// The neighbor is company enough, so nothing but its mother draws the calf away.
+test "a calf goes to its own mother, and to no other cow" {
+  calf = Animal { ..cow_at(25.0, 20.0), kind: :calf(1) }
+  neighbor = Animal { ..cow_at(27.0, 19.0), id: 2 }
+  mother = Animal { ..cow_at(25.0, 26.0), id: 1 }
+  expect after_ticks(100, calf, [], [neighbor, mother]).spot.distance_to(mother.spot) < 3.0
+
+  stranger = Animal { ..mother, id: 3 }
+  expect after_ticks(100, calf, [], [neighbor, stranger]).spot.distance_to(stranger.spot) > 5.5
+}
+
 test "an animal that's through the gate moves on, and leaves it clear" {
   expect after_ticks(150, cow_at(58.5, 21.0), [], []).spot.x > 63_000
 }
