@@ -21,7 +21,8 @@
 - An animal sees all around but for 60 degrees behind it. Fences and other cattle hide nothing.
 - It heeds riders within 11 m and cattle within 12 m. A cow knows her own calf at any distance. The
   field is 80 m by 42 m.
-- If several riders are near, the nearest that it sees decides whether it turns back.
+- If several riders are near, the nearest that it sees decides whether it turns back. It finishes a
+  turn once it has begun one.
 - Twenty of the two hundred are calves. A cow is separated if hers is over 5 m away, or behind the
   fence or a wing. She looks around when it has been out of sight for six seconds.
 - A calf drifts toward its mother when it sees her within 12 m.

@@ -30,6 +30,38 @@ test "a rider ahead of the shoulder turns an animal back" {
   expect moved.spot.x < cow.spot.x and moved.heading.x < -0.5
 }
 
+type Degrees = Int where 0 <= it < 360
+type PastShoulder = Int where 92 <= it <= 145
+type BeforeShoulder = Int where -88 <= it <= 88
+type WorkingDistance = Int where 5 * meter <= it <= 10 * meter
+
+// Returns how many meters an animal has gained the way that it first faced.
+fn progress(start: Animal, end: Animal) -> F64 { start.spot.offset_to(end.spot).dot(start.heading) }
+
+test "an animal walks on and turns back whichever way it faces" (
+  facing: Degrees,
+  behind: PastShoulder,
+  ahead: BeforeShoulder,
+  distance: WorkingDistance,
+) {
+  cow = Animal { ..cow_at(25.0, 20.0), heading: direction(F64(facing).to_radians()) }
+  meters = F64(distance) / F64(meter)
+  grazed = progress(cow, after_ticks(15, cow, [], []))
+  for side in [-1, 1] {
+    driven = after_ticks(15, cow, [beside(cow, meters, side * behind)], [])
+    expect progress(cow, driven) > grazed + 0.1 and driven.heading.dot(cow.heading) > 0.5
+  }
+
+  turned = after_ticks(25, cow, [beside(cow, meters, ahead)], [])
+  expect progress(cow, turned) < 0.0 and turned.heading.dot(cow.heading) < -0.5
+}
+
+test "an animal finishes turning back even if the rider goes" {
+  cow = cow_at(25.0, 20.0)
+  begun = after_ticks(1, cow, [beside(cow, 8.0, 20)], [])
+  expect after_ticks(15, begun, [], []).heading.x < -0.5
+}
+
 test "a rider in the blind spot or outside the flight zone is ignored" {
   cow = cow_at(25.0, 20.0)
   rider =
@@ -122,4 +154,33 @@ test "the nearest rider that an animal sees decides whether it turns back" {
   for listed in [copy riders[..], riders.reversed()] {
     expect (after_ticks(1, cow, listed, []).turning_back is not none) == turns
   }
+}
+
+test "an animal balks at the gate, unless a rider sends it through" {
+  cow = cow_at(57.0, 21.0)
+  expect after_ticks(200, cow, [], []).spot.x <= cow.spot.x
+  expect after_ticks(30, cow, [beside(cow, 6.0, 130)], []).spot.is_beyond_gate()
+}
+
+test "the pressure of two riders adds up" {
+  cow = cow_at(25.0, 20.0)
+  expect after_ticks(1, cow, [beside(cow, 4.5, 120)], []).stress == 0.0
+  expect after_ticks(1, cow, [beside(cow, 3.0, 120)], []).stress > 0.0
+  expect after_ticks(1, cow, [beside(cow, 8.0, 120), beside(cow, 8.0, -120)], []).stress == 0.0
+  expect after_ticks(1, cow, [beside(cow, 6.0, 120), beside(cow, 6.0, -120)], []).stress > 0.0
+}
+
+test "a circling animal can't be steered" {
+  cow = Animal { ..cow_at(25.0, 20.0), stress: 1.0, pivot: at(25.0, 24.0) }
+  rider = beside(cow, 8.0, each(0, 60, 120, -120))
+  circled = after_ticks(20, cow, [], []).spot
+  expect circled.distance_to(cow.spot) > 1.0 and after_ticks(20, cow, [rider], []).spot == circled
+}
+
+test "a circling cow doesn't seek her calf until she settles" {
+  steer = Animal { ..cow_at(25.0, 20.0), stress: 1.0, pivot: at(25.0, 24.0) }
+  calf = Animal { ..cow_at(45.0, 20.0), id: 1, kind: :calf(0) }
+  cow = Animal { ..steer, kind: :cow(CalfMemory { id: 1, last_seen: calf.spot }) }
+  expect after_ticks(90, cow, [], [calf]).spot == after_ticks(90, steer, [], []).spot
+  expect after_ticks(400, cow, [], [calf]).spot.distance_to(calf.spot) < 5.0
 }
