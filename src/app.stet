@@ -28,11 +28,17 @@ pub fn App.new(herd_number: u32) -> App {
 }
 
 pub fn App.start_over(edit self, herd_number: u32) {
+  claim @best_score() >= (old self).best_score()
+
   self = App { herd_number, drive: Drive.new(herd_number), earlier_best: @best_score() }
 }
 
 // Only a drive that was finished counts.
 pub fn App.best_score(self) -> Int {
+  claim result >= @earlier_best
+  claim if @drive.ending() is not none { result >= @drive.score() }
+  claim result == @earlier_best or (@drive.ending() is not none and result == @drive.score())
+
   if @drive.ending() is none { @earlier_best } else { max(@earlier_best, @drive.score()) }
 }
 
@@ -55,6 +61,14 @@ pub fn App.chosen_riders(self) -> List<Gaucho> {
 
 // Moves the chosen posts, or the tip of the chosen wing, by this many meters.
 pub fn App.move_choice(edit self, east: i8, south: i8) {
+  // The arrows never move an animal, or swing a wing over one.
+  claim identical(@drive.herd, old @drive.herd)
+  claim every wing: Wing {
+    (before, tip) = (old @drive.fences, @drive.fences.tip(wing))
+    tip == before.tip(wing)
+      or every animal in @drive.herd.cattle { before.swings_clear_of(wing, tip, animal.spot) }
+  }
+
   @notice.clear()
   for gaucho in @chosen_riders() { @drive.riders[Int(gaucho)].move_post(east, south) }
   if @choice is :wing(wing) {

@@ -88,6 +88,10 @@ fn after_stride(take rider: Rider) -> Rider {
 pub fn Drive.move_wing(edit self, wing: Wing, east: i8, south: i8) {
   // Nothing but the wing moves, and a refusal changes nothing.
   claim identical(self, Drive { ..old self, fences: @fences })
+  claim every other: Wing {
+    other == wing or @fences.tip(other) == (old @fences).tip(other)
+  }
+
   claim if fails { @fences == old @fences }
 
   // The wing goes where it was sent, unless that's out of its reach or over one of the herd.

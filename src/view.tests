@@ -110,6 +110,14 @@ test "q asks before it quits" {
   expect player.session.has_quit()
 }
 
+test "the day waits while q asks, and r starts the same herd over" {
+  var player = Player.new()
+  expect player.wait(10).contains("4:59")
+  _ = player.press("q")
+  expect player.wait(20).contains("4:59")
+  expect player.press("r").contains("5:00") and player.app.drive.herd == Drive.new(1).herd
+}
+
 test "a day played by the keys ends with its results, and can be played again" {
   set_time_limit(120s)
   var player = Player.new()
@@ -121,7 +129,9 @@ test "a day played by the keys ends with its results, and can be played again" {
   while player.app.is_running() {
     for _ in 0..100 { player.app.advance() }
     beyond = player.app.drive.herd.cattle.count(animal => animal.spot.x >= 58_000)
-    expect player.press(right).starts_with(" {beyond}/200 beyond the gate")
+    (calm, score) = (player.app.drive.calm(), player.app.drive.score())
+    top_line = " {beyond}/200 beyond the gate     {calm}% calm     {score} points"
+    expect player.press(right).starts_with(top_line)
   }
 
   points = player.app.drive.score()
