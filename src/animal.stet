@@ -41,6 +41,16 @@ pub fn Animal.mood(self) -> Mood {
   if @stress >= 0.6 { :circling } else if @stress >= 0.25 { :uneasy } else { :calm }
 }
 
+// It has the same number, and the same calf or mother.
+pub spec fn Animal.is_still(self, before: Animal) -> Bool {
+  has_same_kin = match before.kind {
+    :cow(calf) => @kind is :cow(now) and now.id == calf.id
+    :steer | :calf(_) => @kind == before.kind
+  }
+
+  @id == before.id and has_same_kin
+}
+
 pub fn Animal.bearing_of(self, spot: Spot) -> Bearing {
   offset = @spot.offset_to(spot)
   ahead = offset.dot(@heading)

@@ -58,11 +58,15 @@ fn played(seed: Int, manner: Manner) -> Drive {
       drive.roll_up_idle_wings()
     }
 
-    before = drive.herd.cattle.map(animal => animal.spot.x)
+    before = drive.herd.cattle.map(animal => animal.spot)
     drive.tick()
     for id, animal in drive.herd.cattle {
-      if before[id] < 58_000 <= animal.spot.x { counted += 1 }
-      if animal.spot.x < 58_000 <= before[id] { counted -= 1 }
+      if before[id].x < 58_000 <= animal.spot.x { counted += 1 }
+      if animal.spot.x < 58_000 <= before[id].x { counted -= 1 }
+
+      // No animal leaps, and its heading keeps a length of 1, which the angles of sight rely on.
+      expect before[id].is_within(241, animal.spot)
+      expect (animal.heading.length() - 1.0).abs() < 1e-9
     }
 
     expect drive.herd.tally() == counted

@@ -106,5 +106,5 @@ pub spec fn is_fair_step(before: Animal, after: Animal, fences: Fences) -> Bool 
     not segments_meet(from, to, wing.gatepost(), fences.tip(wing))
   }
 
-  after.id == before.id and (kept_its_side or is_in_gateway) and (from == to or missed_wings)
+  after.is_still(before) and (kept_its_side or is_in_gateway) and (from == to or missed_wings)
 }

@@ -101,7 +101,7 @@ pub proof fn an_unseen_animal_changes_nothing(
 }
 
 fn react(before: Animal, sight: Sight, fences: Fences, whim: F64) -> Animal {
-  claim result.id == before.id
+  claim result.is_still(before)
   claim result.spot == before.spot or fences.allow(before.spot, result.spot)
 
   var animal = before
