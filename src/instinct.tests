@@ -1,3 +1,4 @@
+import ./animal { Kind }
 import ./field { at }
 
 const east = Vector { x: 1.0, y: 0.0 }
@@ -56,6 +57,16 @@ test "an animal walks on and turns back whichever way it faces" (
   expect progress(cow, turned) < 0.0 and turned.heading.dot(cow.heading) < -0.5
 }
 
+test "cows and calves heed riders and follow companions, as steers do" {
+  kind = each(Kind.calf(9), Kind.cow(CalfMemory { id: 9, last_seen: at(25.0, 21.0) }))
+  steer = cow_at(25.0, 20.0)
+  other = Animal { ..steer, kind }
+  leader = walking(25.0, 23.0, 90.0)
+  rider = beside(steer, 7.0, each(30, 120))
+  expect after_ticks(25, other, [rider], []).spot == after_ticks(25, steer, [rider], []).spot
+  expect after_ticks(25, other, [], [leader]).spot == after_ticks(25, steer, [], [leader]).spot
+}
+
 test "an animal finishes turning back even if the rider goes" {
   cow = cow_at(25.0, 20.0)
   begun = after_ticks(1, cow, [beside(cow, 8.0, 20)], [])
@@ -104,6 +115,19 @@ test "a cow heads for where she last saw her calf, and not for where it is" {
 
   // In time she looks around, sees it and comes back.
   expect after_ticks(200, cow, [], [calf]).spot.distance_to(calf.spot) < 5.0
+}
+
+test "a cow makes for her calf even while a rider drives her on, and her companions go on" {
+  calf = Animal { ..cow_at(25.0, 32.0), id: 2, kind: :calf(0) }
+  var cow = Animal { ..cow_at(25.0, 20.0), kind: :cow(CalfMemory { id: 2, last_seen: calf.spot }) }
+  var nearest = cow.spot.distance_to(calf.spot)
+  for _ in 0..80 {
+    leader = Animal { ..walking(0.0, 0.0, 0.0), spot: cow.spot.moved(east * 3.0) }
+    cow = after_ticks(1, cow, [beside(cow, 8.0, -130)], [leader, calf])
+    nearest = min(nearest, cow.spot.distance_to(calf.spot))
+  }
+
+  expect nearest < 5.0
 }
 
 test "a cow looks around once her calf has been out of sight for six seconds" {
