@@ -19,6 +19,22 @@ test "q quits, and the terminal is put back" {
   expect Stdout.out.contains("Fierro")
 }
 
+// Returns all that's drawn if the player closes the help, pauses and quits.
+fn first_look(herd: Str) -> List<u8> {
+  Env.arguments = ["--herd", herd]
+  Stdout.out.clear()
+  Stdin.after(1s, "\r ")
+  Stdin.after(2s, "qy")
+  expect main() == 0
+  Stdout.out
+}
+
+test "--herd gives the same herd every time, and another number gives another" {
+  run_as_written()
+  first = first_look("6")
+  expect first_look("6") == first and first_look("7") != first
+}
+
 test "Ctrl-C isn't a success" {
   run_as_written()
   Stdin.after(1s, "\x03")

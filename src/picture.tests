@@ -28,6 +28,48 @@ test "an animal is drawn the way it faces, and marked if the rider is in its bli
   expect run.text == glyph and run.style.color == color
 }
 
+// On a frame of 80 by 42, each cell is one meter square.
+fn glyph_at(frame: Frame, spot: Spot) -> Char {
+  frame.text().lines()[spot.y / 1000].char_list()[spot.x / 1000]
+}
+
+fn background_at(frame: Frame, spot: Spot) -> Color {
+  row = frame.runs()[spot.y / 1000]
+  row.flat_map(run => List.filled(run.text.char_count(), run.style.background))[spot.x / 1000]
+}
+
+test "a rider and his ring are drawn where he is, and not at his post" {
+  var drive = Drive.new(1)
+  drive.riders[1].move_post(46, 0)
+  frame = drawn(drive, 80, 42)
+  expect glyph_at(frame, field.at(3.0, 21.0)) == '2'
+  expect glyph_at(frame, field.at(49.0, 21.0)) == '●'
+
+  grass = background_at(frame, field.at(30.0, 0.0))
+  (x, is_in_ring) = each((13.0, true), (14.0, false), (48.0, false))
+  expect (background_at(frame, field.at(x, 21.0)) != grass) == is_in_ring
+}
+
+test "an uneasy or circling animal has its own color" {
+  ground = Ground { columns: 2, rows: 1, lateness: 0.0, chosen_riders: [] }
+  (stress, color) = each((0.1, calm_color), (0.4, uneasy_color), (0.8, circling_color))
+  var frame = Frame.new((2, 1))
+  animal = Animal { id: 0, spot: field.at(10.0, 5.0), heading: field.direction(0.0), stress }
+  ground.draw_animal(edit frame, animal)
+  expect frame.runs()[0][0].style.color == color
+}
+
+test "a cow is marked once she misses her calf" {
+  var drive = Drive.new(1)
+  expect not drawn(drive, 80, 42).text().contains("!")
+
+  drive.riders[1].move_post(28, 0)
+  for _ in 0..200 { drive.tick() }
+  cow = drive.herd.cattle.first_where(animal => animal.misses_calf(drive.fences))
+    else panic("riding into the herd parted no cow from her calf")
+  expect glyph_at(drawn(drive, 80, 42), cow.spot) == '!'
+}
+
 test "a frame of any size can be drawn" {
   (columns, rows) = (each(0, 1, 2, 3, 79, 500), each(0, 1, 2, 20, 150))
   expect drawn(Drive.new(1), columns, rows).text().contains("3") == (columns >= 2 and rows >= 1)

@@ -140,6 +140,15 @@ test "a day played by the keys ends with its results, and can be played again" {
   expect player.press("").contains("Herd 1: ") and not player.press("").contains("…")
   expect player.press("r").contains("5:00") and player.app.best_score() == points
   expect player.app.drive.herd == Drive.new(1).herd
+
+  // An idle day doesn't lower the best score, and nor does a new herd.
+  while player.app.is_running() { player.app.advance() }
+  results = player.press("")
+  expect results.contains("Herd 1: Dusk") and results.contains(" 0 of 200 beyond the gate")
+  expect results.contains(" 0 points. Your best so far is {points}")
+  Random.below.answer_next(7)
+  expect player.press("n").contains("5:00") and player.app.best_score() == points
+  expect player.app.drive.herd == Drive.new(7).herd
 }
 
 type Width = Int where 0 <= it <= 100
