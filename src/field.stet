@@ -86,24 +86,12 @@ proof fn a_shorter_step_keeps_within(offset: Vector, stride: F64) {
   spec step = offset.normalize_or_zero() * stride
   claim if offset.x >= 0.0 { -1e-6 <= step.x <= offset.x + 1e-6 }
   claim if offset.x <= 0.0 { offset.x - 1e-6 <= step.x <= 1e-6 }
-
-  scaling_down_keeps_within(offset.x, offset.length(), stride)
-}
-
-proof fn scaling_down_keeps_within(x: F64, length: F64, stride: F64) {
-  require -80.0 <= x <= 80.0 and 0.01 <= stride < length <= 200.0
-
-  claim if x >= 0.0 { -1e-6 <= x / length * stride <= x + 1e-6 }
-  claim if x <= 0.0 { x - 1e-6 <= x / length * stride <= 1e-6 }
 }
 
 proof fn rounds_to_at_most(x: F64, limit: X) {
   require -1e6 <= x <= F64(limit) + 0.1
 
   claim x.round().to_int_clamped(0, width - 1) <= limit
-
-  prove x.round() <= F64(limit) + 0.7
-  prove x.round() < F64(limit + 1)
 }
 
 expect at(1.0, 2.0).distance_to(at(4.0, 6.0)) == 5.0

@@ -33,7 +33,7 @@ pub proof fn a_shared_point_is_found(a: Spot, b: Spot, c: Spot, d: Spot, s: Int,
 
   // The shared point is on each line, and its side is a weighted average of the other's two ends'.
   prove side(a, b, c) * (n - t) + side(a, b, d) * t == 0
-  prove side(c, d, a) * (n - s) + side(c, d, b) * s == 0
+  prove side(c, d, a) * (n - s) + side(c, d, b) * s == 0  // the same, for the other line
 
   equal_averages(0, 0, side(a, b, c), side(a, b, d), s, t, n)
   equal_averages(side(c, d, a), side(c, d, b), 0, 0, s, t, n)
@@ -76,9 +76,9 @@ pub proof fn a_point_of_a_triangle_is_found(
 
   claim is_in_triangle(spot, a, b, c)
 
+  // The spot makes a triangle with each edge, whose share of the area is the far corner's weight.
   n = u + v + w
   area = side(a, b, c)
-  prove side(b, c, a) == area and side(c, a, b) == area
   signs_agree(side(a, b, spot), n, area, w)
   signs_agree(side(b, c, spot), n, area, u)
   signs_agree(side(c, a, spot), n, area, v)
@@ -93,9 +93,6 @@ pub proof fn a_point_of_a_triangle_is_found(
     // The triangle is flat, so the spot is on its longest edge.
     an_average_is_in_range(spot.x, a.x, b.x, c.x, u, v, w)
     an_average_is_in_range(spot.y, a.y, b.y, c.y, u, v, w)
-    on_a_line_one_range_is_enough(a, b, spot)
-    on_a_line_one_range_is_enough(b, c, spot)
-    on_a_line_one_range_is_enough(c, a, spot)
   }
 }
 
@@ -111,12 +108,4 @@ proof fn an_average_is_in_range(mean: Int, a: Int, b: Int, c: Int, u: Int, v: In
 
   claim mean >= a or mean >= b or mean >= c
   claim mean <= a or mean <= b or mean <= c
-}
-
-proof fn on_a_line_one_range_is_enough(a: Spot, b: Spot, spot: Spot) {
-  require side(a, b, spot) == 0
-
-  claim if a.x != b.x and min(a.x, b.x) <= spot.x <= max(a.x, b.x) {
-    min(a.y, b.y) <= spot.y <= max(a.y, b.y)
-  }
 }

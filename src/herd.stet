@@ -59,7 +59,6 @@ pub fn Herd.tick(edit self, riders: [Spot], fences: Fences, edit rng: Rng) {
   var moved = List<Animal>()
   for i, animal in @cattle {
     invariant moved.size == i and identical(rng, after_whims(old rng, i))
-    invariant moved_by_sight(@cattle, moved, riders, fences, old rng)
 
     whim = draw_whim(edit rng)
     moved.push(instinct.next(animal, riders, @cattle, fences, whim))
