@@ -33,20 +33,36 @@ Each head beyond the gate is worth 2 to 10 points, by how calm you kept the herd
 adds a little. Anything over 2,000 is fine work.
 
 ## What's proved
-- The tally is the number of cattle beyond the gate, and the herd is always two hundred head.
-- An animal changes sides only between the gateposts, and no step of its crosses a wing.
-- An animal's next move is the same with or without a rider or another animal that it can't see.
-  The angles of its field of view are only tested.
-- More cattle or more calm never scores less. A whole herd that's through at dusk beats one that's
-  13 points less calm, however fast that was. How stress lowers the calm is only tested.
-- A beat is short, and on the near side of the fence.
+- **The tally** is the number of cattle beyond the gate. The day ends just when they're all through
+  or it's dusk.
+- **No animal is lost.** The herd is always two hundred head, and each cow keeps her own calf. An
+  animal changes sides only between the gateposts, and no step of its crosses a wing.
+- **Sight.** In each tick of the day, every animal does just what it would have if the riders and
+  cattle that it can't see weren't there. It goes by where the riders really are. Of the cattle in
+  view, it heeds just those within 12 m, and a cow her calf too. The angles of its field of view,
+  and what it does about what it sees, are only tested.
+- **A wing** is at most 24 m long, and on its own half of the near paddock. An order to move it
+  never swings it over an animal, and a move that keeps these rules is accepted. Which key gives
+  which order is only tested.
+- **A rider** and his beat stay on the near side of the fence, and the beat reaches at most 14 m
+  along each axis. That he rides it is only tested.
+- **The score** is 2 to 10 points a head, and up to 200 more for finishing early. More cattle, more
+  calm or more daylight left never scores less. At the same calm, of 50% or more, finishing three
+  seconds sooner scores more. A whole herd that's through beats one that's 13 points less calm,
+  however fast that was. Every animal's stress is added up in every tick, but how that total
+  becomes the calm is only tested.
+- **The best score** counts only finished days, and starting over doesn't lower it.
 
 ## What's only tested
-- Cattle walk on, turn back, follow, keep their distance, circle and settle, and a cow finds her
-  calf around the wings and through the gate.
-- A wing can't be swung over an animal.
+- Cattle walk on, turn back, follow, keep their distance, balk at the gate, circle and settle. They
+  heed riders within 11 m, and never leap.
+- A calf goes to its mother. A cow finds her calf around the wings and through the gate, alone, in
+  a whole herd and with riders about. A rider who stands in her way holds her off until he leaves.
+- A rider gets to his post and rides his beat, at no more than a trot.
 - On a few sample herds, steady work gets them all through, rough work scores far less, and a herd
   that's left alone doesn't make the trip.
-- The screen, including the tally that it shows, and the keys.
+- The screen, including the tally and the scores that it shows, the keys and `--herd`.
 
-Indexes and arithmetic that aren't proved safe are checked at run time.
+## What's checked at run time
+The proofs don't rule out a crash. Indexes and arithmetic that aren't proved safe are checked as the
+game runs, and so is the calm's range of 0 to 100.
