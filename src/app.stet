@@ -28,6 +28,7 @@ pub fn App.new(herd_number: u32) -> App {
 }
 
 pub fn App.start_over(edit self, herd_number: u32) {
+  claim @earlier_best == (old self).best_score()
   claim @best_score() >= (old self).best_score()
 
   self = App { herd_number, drive: Drive.new(herd_number), earlier_best: @best_score() }
