@@ -74,3 +74,16 @@ test "a frame of any size can be drawn" {
   (columns, rows) = (each(0, 1, 2, 3, 79, 500), each(0, 1, 2, 20, 150))
   expect drawn(Drive.new(1), columns, rows).text().contains("3") == (columns >= 2 and rows >= 1)
 }
+
+const animal_glyphs = "→↘↓↙←↖↑↗>v<^!"
+
+fn is_animal(glyph: Char) -> Bool { animal_glyphs.char_list().has(glyph) }
+
+test "an animal that stands beside a wing is still in the picture" {
+  var drive = Drive.new(1)
+  drive.move_wing(:north, -14, 0)
+
+  // On a terminal of 80 by 24, it shares a cell with the wing.
+  expect drive.herd.cattle[149].spot == field.at(41.024, 14.611)
+  expect is_animal(drawn(drive, 80, 21).text().lines()[7].char_list()[41])
+}
