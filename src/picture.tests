@@ -87,3 +87,39 @@ test "an animal that stands beside a wing is still in the picture" {
   expect drive.herd.cattle[149].spot == field.at(41.024, 14.611)
   expect is_animal(drawn(drive, 80, 21).text().lines()[7].char_list()[41])
 }
+
+type Columns = Int where 40 <= it <= 120
+type Rows = Int where 10 <= it <= 45
+type Spread = Int where 0 <= it <= 6
+
+// Opens each wing by this many meters, and runs it out until it meets the herd.
+fn Drive.run_wings_out(edit self, north: Spread, south: Spread) {
+  @move_wing(:north, 0, i8(4 - north))
+  @move_wing(:south, 0, i8(south - 4))
+  for wing in Wing.all {
+    for _ in 0..9 {
+      @move_wing(wing, -2, 0) catch _ { break }
+    }
+  }
+}
+
+test "only a badge can hide an animal that's still to be driven" (
+  seed: u16,
+  north: Spread,
+  south: Spread,
+  columns: Columns,
+  rows: Rows,
+) {
+  var drive = Drive.new(seed)
+  drive.run_wings_out(north, south)
+  drive.riders[1].move_post(20, 0)
+  _ = drive.riders[1].stretch_beat(12, 6)
+
+  ground = Ground { columns, rows, lateness: 0.0, chosen_riders: [] }
+  glyphs = drawn(drive, columns, rows).text().lines().map(line => line.char_list())
+  for animal in drive.herd.cattle {
+    cell = ground.cell_of(animal.spot)
+    glyph = glyphs[cell.row][cell.column]
+    expect is_animal(glyph) or glyph is '1'..='5'
+  }
+}
