@@ -29,6 +29,8 @@
 - A circling animal can't be steered, and a circling cow doesn't seek her calf until she settles.
 - Cattle steer away from each other but don't collide, so in a pressed herd several share one cell
   of the screen.
+- An animal that shares a cell with a wing is drawn in reverse. A rider's or a wing's number hides
+  one in its cell, and the fence hides one that's just beyond it.
 - Cattle balk at the gate, and move clear of it once they're through.
 - Riders pass over the wings. A beat reaches at most 14 m from its post along each axis.
 - A wing is straight, at most 24 m long, and stays on its own half of the near paddock.

@@ -4,7 +4,7 @@ import random
 import extra/tui { Color, Frame, Style }
 import ./animal { Animal }
 import ./drive { Drive, Gaucho, day_ticks }
-import ./fences { Wing }
+import ./fences { Fences, Wing }
 import ./field { Spot, Vector, fence_x }
 import ./instinct { flight_zone }
 
@@ -39,18 +39,19 @@ pub fn draw(edit frame: Frame, drive: Drive, chosen: [Gaucho]) {
     rows: frame.rows,
     lateness: 1.0 - F64(drive.ticks_left) / F64(day_ticks),
     chosen_riders: chosen.map(gaucho => drive.riders[Int(gaucho)].spot),
+    fences: drive.fences,
   }
 
   ground.draw_grass(edit frame)
   for gaucho in Gaucho.all { ground.draw_beat(edit frame, drive, gaucho) }
+  for wing in Wing.all { ground.draw_wing(edit frame, wing) }
   for animal in drive.herd.cattle { ground.draw_animal(edit frame, animal) }
   for cow in drive.herd.cattle {
     if cow.misses_calf(drive.fences) {
-      ground.mark(edit frame, ground.cell_of(cow.spot), "!", searching_color)
+      ground.mark_animal(edit frame, cow.spot, "!", searching_color)
     }
   }
 
-  for wing in Wing.all { ground.draw_wing(edit frame, wing, drive.fences.tip(wing)) }
   ground.draw_fence(edit frame)
   for wing in Wing.all {
     ground.badge(edit frame, drive.fences.tip(wing), Int(wing) + 4, timber)
@@ -62,8 +63,13 @@ pub fn draw(edit frame: Frame, drive: Drive, chosen: [Gaucho]) {
 }
 
 // How the field lies on the frame, and how it's lit. `lateness` goes from 0 to 1 at dusk.
-type Ground { columns: Size, rows: Size, lateness: F64, chosen_riders: List<Spot> }
-  where columns >= 2 and rows >= 1
+type Ground {
+  columns: Size,
+  rows: Size,
+  lateness: F64,
+  chosen_riders: List<Spot>,
+  fences: Fences = Fences.new(),
+} where columns >= 2 and rows >= 1
 
 data Cell { column: Int, row: Int }
 
@@ -110,20 +116,32 @@ fn Ground.mark(self, edit frame: Frame, cell: Cell, glyph: Str, color: Color) {
   frame.put(cell.column, cell.row, glyph, Style { color, background: @shade(cell).color() })
 }
 
+// An animal that shares a cell with a wing is drawn in reverse, so that neither is lost from view.
+fn Ground.mark_animal(self, edit frame: Frame, spot: Spot, glyph: Str, color: Color) {
+  cell = @cell_of(spot)
+  is_by_wing = Wing.all.any(wing => @wing_cells(wing).has(cell))
+  style = Style { color, background: @shade(cell).color(), reverse: is_by_wing }
+  frame.put(cell.column, cell.row, glyph, style)
+}
+
 // A badge shows the key that chooses a rider or a wing.
 fn Ground.badge(self, edit frame: Frame, spot: Spot, key: Int, background: Color) {
   cell = @cell_of(spot)
   frame.put(cell.column, cell.row, "{key}", Style { color: ink, background, bold: true })
 }
 
-fn Ground.line(self, edit frame: Frame, from: Cell, to: Cell, glyph: Str, color: Color) {
+// Returns a straight line of cells, which stops just short of `to`.
+fn line(from: Cell, to: Cell) -> List<Cell> {
   (across, down) = (to.column - from.column, to.row - from.row)
   steps = max(across.abs(), down.abs())
-  for step in 0..steps {
-    column = from.column + (2 * across * step + steps).floor_div(2 * steps)
-    row = from.row + (2 * down * step + steps).floor_div(2 * steps)
-    @mark(edit frame, Cell { column, row }, glyph, color)
-  }
+  List.filled_by(steps, step => Cell {
+    column: from.column + (2 * across * step + steps).floor_div(2 * steps),
+    row: from.row + (2 * down * step + steps).floor_div(2 * steps),
+  })
+}
+
+fn Ground.wing_cells(self, wing: Wing) -> List<Cell> {
+  line(@cell_of(@fences.tip(wing)), @cell_of(wing.gatepost()))
 }
 
 fn Ground.draw_grass(self, edit frame: Frame) {
@@ -154,15 +172,16 @@ fn Ground.draw_fence(self, edit frame: Frame) {
   }
 }
 
-fn Ground.draw_wing(self, edit frame: Frame, wing: Wing, tip: Spot) {
+fn Ground.draw_wing(self, edit frame: Frame, wing: Wing) {
+  tip = @fences.tip(wing)
   rail = ["─", "\u{2572}", "│", "\u{2571}"][compass_point(tip.offset_to(wing.gatepost()), 8) % 4]
-  @line(edit frame, @cell_of(tip), @cell_of(wing.gatepost()), rail, timber)
+  for cell in @wing_cells(wing) { @mark(edit frame, cell, rail, timber) }
 }
 
 fn Ground.draw_beat(self, edit frame: Frame, drive: Drive, gaucho: Gaucho) {
   rider = drive.riders[Int(gaucho)]
   (post, end) = (@cell_of(rider.post), @cell_of(rider.beat_end))
-  @line(edit frame, post, end, "·", poncho(gaucho))
+  for cell in line(post, end) { @mark(edit frame, cell, "·", poncho(gaucho)) }
   @mark(edit frame, end, "○", poncho(gaucho))
   @mark(edit frame, post, "●", poncho(gaucho))
 }
@@ -180,7 +199,7 @@ fn Ground.draw_animal(self, edit frame: Frame, animal: Animal) {
     :calm => if @is_unaware(animal) { unaware_color } else { calm_color }
   }
 
-  @mark(edit frame, @cell_of(animal.spot), glyph, color)
+  @mark_animal(edit frame, animal.spot, glyph, color)
 }
 
 // Whether a chosen rider would move this animal, if only it could see him.

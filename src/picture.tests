@@ -33,9 +33,13 @@ fn glyph_at(frame: Frame, spot: Spot) -> Char {
   frame.text().lines()[spot.y / 1000].char_list()[spot.x / 1000]
 }
 
+// Returns each cell's style, by row and then by column.
+fn styles_of(frame: Frame) -> List<List<Style>> {
+  frame.runs().map(row => row.flat_map(run => List.filled(run.text.char_count(), run.style)))
+}
+
 fn background_at(frame: Frame, spot: Spot) -> Color {
-  row = frame.runs()[spot.y / 1000]
-  row.flat_map(run => List.filled(run.text.char_count(), run.style.background))[spot.x / 1000]
+  styles_of(frame)[spot.y / 1000][spot.x / 1000].background
 }
 
 test "a rider and his ring are drawn where he is, and not at his post" {
@@ -86,6 +90,16 @@ test "an animal that stands beside a wing is still in the picture" {
   // On a terminal of 80 by 24, it shares a cell with the wing.
   expect drive.herd.cattle[149].spot == field.at(41.024, 14.611)
   expect is_animal(drawn(drive, 80, 21).text().lines()[7].char_list()[41])
+}
+
+test "a wing still shows where cattle stand beside it" {
+  var drive = Drive.new(1)
+  expect not styles_of(drawn(drive, 80, 21)).any(row => row.any(style => style.reverse))
+
+  drive.move_wing(:north, -14, 0)
+  frame = drawn(drive, 80, 21)
+  expect frame.text().lines()[7].char_list()[39..41] == ['─', '─']
+  expect styles_of(frame)[7][39..43].map(style => style.reverse) == [false, false, true, false]
 }
 
 type Columns = Int where 40 <= it <= 120
