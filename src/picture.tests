@@ -1,3 +1,5 @@
+import colors { ColorSupport }
+
 fn drawn(drive: Drive, columns: Int, rows: Int) -> Frame {
   var frame = Frame.new((columns, rows))
   draw(edit frame, drive, [:cruz])
@@ -136,4 +138,18 @@ test "only a badge can hide an animal that's still to be driven" (
     glyph = glyphs[cell.row][cell.column]
     expect is_animal(glyph) or glyph is '1'..='5'
   }
+}
+
+// Returns the frame as a terminal with these colors shows it.
+fn as_shown(frame: Frame, palette: ColorSupport) -> Frame {
+  var terminal = tui.Pane.new(frame.columns, frame.rows, 0)
+  _ = terminal.push(frame.runs().map(row => tui.format_runs(row, palette)).join("\r\n"))
+  terminal.frame(0)
+}
+
+test "the ring around a rider shows on a terminal with 16 colors" {
+  var without_ring = Frame.new((80, 21))
+  draw(edit without_ring, Drive.new(1), [])
+  expect as_shown(drawn(Drive.new(1), 80, 21), :ansi16).runs()
+    != as_shown(without_ring, :ansi16).runs()
 }
