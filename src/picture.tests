@@ -153,3 +153,45 @@ test "the ring around a rider shows on a terminal with 16 colors" {
   expect as_shown(drawn(Drive.new(1), 80, 21), :ansi16).runs()
     != as_shown(without_ring, :ansi16).runs()
 }
+
+type Second = Int where 0 <= it <= 300
+
+// Returns what a player can make out in each cell of the grass: its color, and any mark on it.
+fn Ground.grass_as_seen(self, palette: ColorSupport) -> List<List<(Color, Char)>> {
+  var frame = Frame.new((@columns, @rows))
+  @draw_grass(edit frame)
+  as_shown(frame, palette).runs().map(row => row.flat_map(run => {
+    Style { color, background, .. } = run.style
+    is_legible = color != background or color is :usual
+    run.text.char_list().map(glyph => (background, if is_legible { glyph } else { ' ' }))
+  }))
+}
+
+test "the whole edge of a ring shows, on any terminal and at any hour" (
+  palette: ColorSupport,
+  second: Second,
+  rider: Spot,
+  columns: Columns,
+  rows: Rows,
+) {
+  bare = Ground { columns, rows, lateness: F64(second) / 300.0, chosen_riders: [] }
+  without_ring = bare.grass_as_seen(palette)
+  with_ring = Ground { ..bare, chosen_riders: [rider] }.grass_as_seen(palette)
+  is_near = List.filled_by(rows, row => {
+    List.filled_by(
+      columns,
+      column => rider.distance_to(bare.middle_of(Cell { column, row })) < 11.0,
+    )
+  })
+
+  for row in 1..rows - 1 {
+    for column in 1..columns - 1 {
+      is_marked = with_ring[row][column] != without_ring[row][column]
+      is_well_inside = is_near[row - 1][column]
+        and is_near[row + 1][column]
+        and is_near[row][column - 1]
+        and is_near[row][column + 1]
+      if not is_well_inside { expect is_marked == is_near[row][column] }
+    }
+  }
+}
