@@ -10,8 +10,8 @@ ease two hundred cattle through one gate.
 It's best on a color terminal of 80 by 24 or more.
 
 ## Playing
-Each arrow is an animal, and points the way it faces. The pale ring around a rider is where cattle
-feel him. Come behind an animal's shoulder and it walks on. Come ahead of it and it turns back.
+Each arrow is an animal, and points the way it faces. The pale, dotted ring around a rider is where
+cattle feel him. Come behind an animal's shoulder and it walks on. Come ahead and it turns back.
 Right on its tail you're in its blind spot, and it's drawn in blue. The rest follow those they see.
 Yellow cattle are uneasy, and red ones are circling, so back off. A `!` is a cow who's looking for
 her calf (`>`), and she'll come back through the gate for it.

@@ -98,12 +98,22 @@ fn Ground.middle_of(self, cell: Cell) -> Spot {
   }
 }
 
+fn Ground.is_in_ring(self, cell: Cell) -> Bool {
+  middle = @middle_of(cell)
+  @chosen_riders.any(rider => rider.distance_to(middle) < flight_zone)
+}
+
+fn Ground.is_on_edge_of_ring(self, cell: Cell) -> Bool {
+  @is_in_ring(cell) and [(-1, 0), (1, 0), (0, -1), (0, 1)].any(((across, down)) => {
+    next = Cell { column: cell.column + across, row: cell.row + down }
+    0 <= next.column < @columns and 0 <= next.row < @rows and not @is_in_ring(next)
+  })
+}
+
 fn Ground.shade(self, cell: Cell) -> Shade {
   grass = if cell.column >= @fence_column() { fresh_grass } else { dry_grass }
   lit = grass.mix(twilight, 0.75 * @lateness * @lateness)
-  middle = @middle_of(cell)
-  is_in_zone = @chosen_riders.any(rider => rider.distance_to(middle) < flight_zone)
-  if is_in_zone { lit.mix(sunlight, 0.12) } else { lit }
+  if @is_in_ring(cell) { lit.mix(sunlight, 0.12) } else { lit }
 }
 
 fn Shade.mix(self, other: Shade, share: F64) -> Shade { self + (other - self) * share }
@@ -157,7 +167,12 @@ fn Ground.draw_grass(self, edit frame: Frame) {
         else => " "
       }
 
-      @mark(edit frame, cell, tuft, @shade(cell).mix(sunlight, 0.22).color())
+      // The ring's tint is lost on a terminal with few colors, so its edge is dotted too.
+      if @is_on_edge_of_ring(cell) {
+        @mark(edit frame, cell, ".", sunlight.color())
+      } else {
+        @mark(edit frame, cell, tuft, @shade(cell).mix(sunlight, 0.22).color())
+      }
     }
   }
 }

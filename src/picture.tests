@@ -160,11 +160,16 @@ type Second = Int where 0 <= it <= 300
 fn Ground.grass_as_seen(self, palette: ColorSupport) -> List<List<(Color, Char)>> {
   var frame = Frame.new((@columns, @rows))
   @draw_grass(edit frame)
-  as_shown(frame, palette).runs().map(row => row.flat_map(run => {
-    Style { color, background, .. } = run.style
-    is_legible = color != background or color is :usual
-    run.text.char_list().map(glyph => (background, if is_legible { glyph } else { ' ' }))
-  }))
+  as_shown(frame, palette).runs().map(row => {
+    var cells = row.flat_map(run => {
+      Style { color, background, .. } = run.style
+      is_legible = color != background or color is :usual
+      run.text.char_list().map(glyph => (background, if is_legible { glyph } else { ' ' }))
+    })
+
+    cells.grow_to(@columns, (:usual, ' '))  // A row's runs leave off the blanks at its end.
+    cells
+  })
 }
 
 test "the whole edge of a ring shows, on any terminal and at any hour" (
