@@ -200,3 +200,11 @@ test "the whole edge of a ring shows, on any terminal and at any hour" (
     }
   }
 }
+
+test "no cow is marked as seeking her calf while the whole herd circles" {
+  var drive = Drive.new(1)
+  for edit rider in drive.riders { rider.move_post(28, 0) }
+  for _ in 0..300 { drive.tick() }
+  expect drive.herd.cattle.all(animal => animal.mood() is :circling)
+  expect not drawn(drive, 80, 21).text().contains("!")
+}
