@@ -208,3 +208,36 @@ test "no cow is marked as seeking her calf while the whole herd circles" {
   expect drive.herd.cattle.all(animal => animal.mood() is :circling)
   expect not drawn(drive, 80, 21).text().contains("!")
 }
+
+// Whether this is true of the animal, by the key that the help gives.
+fn is_true_of(animal: Animal, glyph: Char, color: Color, fences: Fences) -> Bool {
+  is_seeking = animal.misses_calf(fences) and animal.pivot is none
+  if glyph == '!' { return is_seeking and color == searching_color }
+  not is_seeking
+    and (glyph is '>' | 'v' | '<' | '^') == (animal.kind is :calf(_))
+    and (color == circling_color) == (animal.pivot is not none)
+    and (color == uneasy_color) == (animal.mood() is :uneasy)
+}
+
+test "as a herd is upset and settles, each mark is true of an animal in its cell" {
+  set_time_limit(120s)
+  var drive = Drive.new(each(2, 3))
+  ground = Ground { columns: 80, rows: 21, lateness: 0.0, chosen_riders: [] }
+  for second in 0..45 {
+    if second == 0 { drive.riders[1].move_post(28, 0) }
+    if second == 15 { drive.riders[1].move_post(-28, 0) }
+    for _ in 0..10 { drive.tick() }
+
+    frame = drawn(drive, 80, 21)
+    styles = styles_of(frame)
+    for row, text in frame.text().lines() {
+      for column, glyph in text.char_list() {
+        if not is_animal(glyph) { continue }
+        expect drive.herd.cattle.any(animal => {
+          ground.cell_of(animal.spot) == Cell { column, row }
+            and is_true_of(animal, glyph, styles[row][column].color, drive.fences)
+        })
+      }
+    }
+  }
+}
