@@ -27,6 +27,7 @@
   fence or a wing. She looks around when it has been out of sight for six seconds.
 - A calf drifts toward its mother when it sees her within 12 m.
 - A circling animal can't be steered, and a circling cow doesn't seek her calf until she settles.
+  Till then she's drawn in red like the rest, and not as a `!`.
 - Cattle steer away from each other but don't collide, so in a pressed herd several share one cell
   of the screen.
 - An animal that shares a cell with a wing is drawn in reverse. A rider's or a wing's number hides

@@ -66,6 +66,11 @@ pub fn Animal.misses_calf(self, fences: Fences) -> Bool {
   not (@spot.is_within(calf_range, calf.last_seen) and fences.allow(@spot, calf.last_seen))
 }
 
+// A circling cow may miss her calf, but doesn't seek it until she settles.
+pub fn Animal.seeks_calf(self, fences: Fences) -> Bool {
+  @mood() is not :circling and @misses_calf(fences)
+}
+
 // A cow knows her calf at any distance, but not in her blind spot.
 fn Animal.notices(self, other: Animal) -> Bool {
   is_own_calf = @kind is :cow(calf) and calf.id == other.id

@@ -47,7 +47,7 @@ pub fn draw(edit frame: Frame, drive: Drive, chosen: [Gaucho]) {
   for wing in Wing.all { ground.draw_wing(edit frame, wing) }
   for animal in drive.herd.cattle { ground.draw_animal(edit frame, animal) }
   for cow in drive.herd.cattle {
-    if cow.misses_calf(drive.fences) {
+    if cow.seeks_calf(drive.fences) {
       ground.mark_animal(edit frame, cow.spot, "!", searching_color)
     }
   }

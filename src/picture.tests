@@ -71,7 +71,9 @@ test "a cow is marked once she misses her calf" {
 
   drive.riders[1].move_post(28, 0)
   for _ in 0..200 { drive.tick() }
-  cow = drive.herd.cattle.first_where(animal => animal.misses_calf(drive.fences))
+  drive.riders[1].move_post(-28, 0)
+  for _ in 0..200 { drive.tick() }
+  cow = drive.herd.cattle.first_where(cow => cow.misses_calf(drive.fences) and cow.pivot is none)
     else panic("riding into the herd parted no cow from her calf")
   expect glyph_at(drawn(drive, 80, 42), cow.spot) == '!'
 }

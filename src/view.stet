@@ -94,7 +94,7 @@ fn latest_news(app: App) -> (Text, Color) {
   cattle = app.drive.herd.cattle
   circling = cattle.count(animal => animal.mood() is :circling)
   uneasy = cattle.count(animal => animal.mood() is :uneasy)
-  searching = cattle.count(animal => animal.misses_calf(app.drive.fences))
+  searching = cattle.count(animal => animal.seeks_calf(app.drive.fences))
   walking = cattle.count(animal => animal.speed > 0.4)
   if not app.notice.is_empty() { return (app.notice, picture.calm_color) }
   if circling > 0 {
