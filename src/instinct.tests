@@ -100,6 +100,14 @@ test "an animal follows a companion that it sees, and not one in its blind spot"
   expect after_ticks(30, cow, [], [walking(22.0, 20.0, 180.0)]) == after_ticks(30, cow, [], [])
 }
 
+test "an animal follows only a companion that's within 7 m, and isn't coming toward it" {
+  cow = cow_at(25.0, 20.0)
+  (y, degrees, is_followed) = each((26.9, 90.0, true), (27.1, 90.0, false), (23.0, -90.0, false))
+  walker = walking(25.0, y, degrees)
+  stander = Animal { ..walker, speed: 0.0 }
+  expect (after_ticks(1, cow, [], [walker]) != after_ticks(1, cow, [], [stander])) == is_followed
+}
+
 test "an animal moves off from a close neighbor, and toward a distant one" {
   cow = cow_at(25.0, 20.0)
   close = Animal { ..cow_at(25.0, 20.5), id: 1 }

@@ -35,6 +35,14 @@ test "a beat is short, and moves with its post as far as the fence" {
   expect (rider.post, rider.beat_end) == (at(57.0, 19.0), at(57.0, 33.0))
 }
 
+test "a beat that's pushed against the edge of the paddock is shortened, and stays so" {
+  var rider = Rider.new(at(45.0, 21.0))
+  expect rider.stretch_beat(10, 0)
+  rider.move_post(8, 0)
+  rider.move_post(-8, 0)
+  expect (rider.post, rider.beat_end) == (at(45.0, 21.0), at(49.0, 21.0))
+}
+
 type Order = move_post(i8, i8) | stretch_beat(i8, i8) | clear_beat | ride(u8)
 
 test "whatever his orders, a rider never outruns a trot, and ends up on his beat" (

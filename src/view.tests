@@ -95,6 +95,19 @@ test "the player is warned before the herd circles" {
   expect earlier.contains("uneasy") and later is not none
 }
 
+test "once the herd has settled, the player is told how many cows are looking for a calf" {
+  var player = Player.new()
+  _ = player.press("f{right.repeat(14)}")
+  _ = player.wait(50)
+  _ = player.press(left.repeat(14))
+  while player.app.drive.herd.cattle.any(animal => animal.mood() is not :calm) {
+    player.app.advance()
+  }
+
+  parted = player.app.drive.herd.cattle.count(cow => cow.misses_calf(player.app.drive.fences))
+  expect parted > 1 and player.press("").contains(" {parted} cows are looking for a calf.")
+}
+
 test "the game opens with its help, and the day waits for it" {
   var player = Player.at_start((80, 24))
   screen = player.wait(10)
