@@ -4,7 +4,16 @@
 - An animal responds only to what it sees, yet a separated cow tries to rejoin her calf. What if she
   can't see it? Here she doesn't hear it or know where it is. She goes by where she last saw it.
 - What if a rider stands between a cow and her calf? Here he turns her back like any animal. She
-  keeps trying, but plans no way around him, so he can hold her off for as long as he stays.
+  keeps trying, but plans no way around him, so he can hold her off for as long as he stays. So can
+  one who only stands near her way, as beside the gate. She could instead go around him, or brave
+  him.
+- Should a beat keep its length at the edge of the paddock? Here moving the post squeezes the beat
+  against the edge, without a word, and it stays short when the post moves back. The post could
+  instead stop when the beat's end does, or the beat spring back.
+- Does an animal follow every companion that it sees? Here it follows only those within 7 m that
+  aren't coming toward it.
+- Must the game be playable without color? Here only color tells which animals are uneasy, circling
+  or blind to a rider. With 16 colors, the near paddock is yellow, as the uneasy cattle are.
 - May the gauchos ride through the gate? Here they stay on the near side of the fence.
 
 ## Rules that must always hold

@@ -7,7 +7,7 @@ ease two hundred cattle through one gate.
     tmp/main              # a random herd
     tmp/main --herd 3     # the same herd every time
 
-It's best on a color terminal of 80 by 24 or more.
+It's best on a terminal of 80 by 24 or more, with at least 256 colors.
 
 ## Playing
 Each arrow is an animal, and points the way it faces. The pale, dotted ring around a rider is where
@@ -61,7 +61,8 @@ adds a little. Anything over 2,000 is fine work.
 - A rider gets to his post and rides his beat, at no more than a trot.
 - On a few sample herds, steady work gets them all through, rough work scores far less, and a herd
   that's left alone doesn't make the trip.
-- The screen, including the tally and the scores that it shows, the keys and `--herd`.
+- The screen, including the tally and the scores that it shows, the keys and `--herd`. No wing hides
+  an animal, each animal's mark is true of it, and a rider's ring shows on any terminal.
 
 ## What's checked at run time
 The proofs don't rule out a crash. Indexes and arithmetic that aren't proved safe are checked as the
