@@ -1,5 +1,6 @@
 // A Session runs the view with no terminal.
-import ./field { at }
+import ./drive { Gaucho }
+import ./field { Spot, at }
 
 const up = "\x1b[A"
 const down = "\x1b[B"
@@ -57,6 +58,48 @@ test "0 gives an order to all three riders" {
   var player = Player.new()
   _ = player.press("0{up}")
   expect player.app.drive.riders.map(rider => rider.post.y) == [5000, 19_000, 33_000]
+}
+
+// Returns a rider's post and the end of his beat, after these keys.
+fn Player.beat_after(edit self, gaucho: Gaucho, keys: Str) -> (Spot, Spot) {
+  _ = @press(keys)
+  rider = @app.drive.riders[Int(gaucho)]
+  (rider.post, rider.beat_end)
+}
+
+const edge_notice = "The beat is at the edge of the paddock."
+
+test "a beat stops at the fence, and springs back as its post moves away" {
+  var player = Player.new()
+  expect player.beat_after(:cruz, " 2ddddd{right.repeat(25)}") == (at(53.0, 21.0), at(57.0, 21.0))
+  expect player.beat_after(:cruz, right.repeat(2)) == (at(57.0, 21.0), at(57.0, 21.0))
+  expect player.beat_after(:cruz, left.repeat(27)) == (at(3.0, 21.0), at(13.0, 21.0))
+  expect player.press("").contains("2·········○")
+}
+
+test "a beat stops when the edge stops its post" {
+  var player = Player.new()
+  expect player.beat_after(:cruz, " 2ddddd{left.repeat(7)}") == (at(0.0, 21.0), at(10.0, 21.0))
+}
+
+test "the keys work on a squeezed beat as it's drawn" {
+  (key, end) = each(("a", 5.0), ("x", 3.0), ("d", 13.0))
+  var player = Player.new()
+  expect player.press(" 2ddddd{right.repeat(25)}{key}").contains(edge_notice) == (key == "d")
+  expect player.beat_after(:cruz, left.repeat(25)) == (at(3.0, 21.0), at(end, 21.0))
+}
+
+test "the edge squeezes a beat along each axis by itself" {
+  var player = Player.new()
+  expect player.beat_after(:fierro, " 1wwwdd{up.repeat(3)}") == (at(3.0, 1.0), at(7.0, 1.0))
+  expect player.beat_after(:fierro, down.repeat(3)) == (at(3.0, 7.0), at(7.0, 1.0))
+}
+
+test "a beat can't be stretched past the edge, and the player is told" {
+  var player = Player.new()
+  expect not player.press(" 1www").contains(edge_notice)
+  expect player.press("w").contains(edge_notice)
+  expect player.beat_after(:fierro, down.repeat(3)) == (at(3.0, 13.0), at(3.0, 7.0))
 }
 
 test "the arrows move a wing, and a refusal is explained for a few seconds" {
