@@ -45,6 +45,19 @@ pub fn Rider.move_post(edit self, east: i8, south: i8) {
   @beat_end = shifted(@beat_end, east, south)
 }
 
+// This is `Rider.move_post` for claims, which can't edit a rider.
+fn after_moves(take rider: Rider, moves: [(i8, i8)]) -> Rider {
+  for (east, south) in moves { rider.move_post(east, south) }
+  rider
+}
+
+// Wherever a post has been meanwhile, its beat is as it was once the post is back.
+pub proof fn a_beat_springs_back(rider: Rider, moves: [(i8, i8)]) {
+  claim if after_moves(rider, moves) returns moved and moved.post == rider.post {
+    moved.beat_end == rider.beat_end
+  }
+}
+
 // Returns false if the beat would be too long.
 pub fn Rider.stretch_beat(edit self, east: i8, south: i8) -> Bool {
   end = shifted(@beat_end, east, south)
