@@ -7,9 +7,6 @@
   keeps trying, but plans no way around him, so he can hold her off for as long as he stays. So can
   one who only stands near her way, as beside the gate. She could instead go around him, or brave
   him.
-- Should a beat keep its length at the edge of the paddock? Here moving the post squeezes the beat
-  against the edge, without a word, and it stays short when the post moves back. The post could
-  instead stop when the beat's end does, or the beat spring back.
 - Does an animal follow every companion that it sees? Here it follows only those within 7 m that
   aren't coming toward it.
 - Must the game be playable without color? Here only color tells which animals are uneasy, circling
@@ -25,6 +22,8 @@
 5. A separated cow tries to rejoin her calf.
 6. Too much pressure makes the herd circle, and calm work scores better than rough work.
 7. The whole herd can be brought through before dusk, and it doesn't get there by itself.
+8. Moving a post never changes the shape that its beat has wherever there's room for it. A rider and
+   his beat stay in the near paddock, and a beat reaches at most 14 m along each axis.
 
 ## Other rules
 - An animal sees all around but for 60 degrees behind it. Fences and other cattle hide nothing.
@@ -42,6 +41,13 @@
 - An animal that shares a cell with a wing is drawn in reverse. A rider's or a wing's number hides
   one in its cell, and the fence hides one that's just beyond it.
 - Cattle balk at the gate, and move clear of it once they're through.
-- Riders pass over the wings. A beat reaches at most 14 m from its post along each axis.
+- Riders pass over the wings.
+- A post stops at the west edge, and 1 m from the fence and the north and south edges. So does the
+  end of a beat, along each axis by itself, and the rider rides what's drawn.
+- `w`, `a`, `s` and `d` work on the beat as it's drawn, and what's then drawn becomes its shape,
+  along both axes. If the edge keeps the end from moving at all, nothing changes, and the status
+  line says "The beat is at the edge of the paddock." `x` clears the beat for good.
+- Under `0`, each rider takes or refuses an order by himself. If one beat is at the edge and another
+  at its longest, the status line tells of the edge.
 - A wing is straight, at most 24 m long, and stays on its own half of the near paddock.
 - The day ends as soon as all two hundred are through. The best score lasts until the program ends.

@@ -27,7 +27,8 @@ her calf (`>`), and she'll come back through the gate for it.
 
 To begin, open both wings into a wide funnel. Post the riders in an arc behind the herd, each with
 a beat across its back, and then press `0` and nudge them east a step at a time. Roll a wing up to
-free the strays behind it, and ride along the boundary to get one out of a corner.
+free the strays behind it, and ride along the boundary to get one out of a corner. A beat that's
+squeezed against an edge springs back as its post moves away.
 
 Each head beyond the gate is worth 2 to 10 points, by how calm you kept the herd. Finishing early
 adds a little. Anything over 2,000 is fine work.
@@ -45,7 +46,9 @@ adds a little. Anything over 2,000 is fine work.
   never swings it over an animal, and a move that keeps these rules is accepted. Which key gives
   which order is only tested.
 - **A rider** and his beat stay on the near side of the fence, and the beat reaches at most 14 m
-  along each axis. That he rides it is only tested.
+  along each axis. Moving a post never changes its beat's shape: only an edge holds the end back,
+  and the beat is as it was once the post is back. That he rides it, and what each key does to it,
+  are only tested.
 - **The score** is 2 to 10 points a head, and up to 200 more for finishing early. More cattle, more
   calm or more daylight left never scores less. At the same calm, of 50% or more, finishing three
   seconds sooner scores more. A whole herd that's through beats one that's 13 points less calm,

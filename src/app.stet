@@ -80,8 +80,12 @@ pub fn App.move_choice(edit self, east: i8, south: i8) {
 pub fn App.stretch_beats(edit self, east: i8, south: i8) {
   @notice.clear()
   for gaucho in @chosen_riders() {
-    if not @drive.riders[Int(gaucho)].stretch_beat(east, south) {
-      @notice = "A beat can't be any longer."
+    @drive.riders[Int(gaucho)].stretch_beat(east, south) catch refusal {
+      // If riders refuse for different reasons, the player is told of the edge.
+      match refusal {
+        :at_edge => @notice = "The beat is at the edge of the paddock."
+        :too_long => if @notice.is_empty() { @notice = "A beat can't be any longer." }
+      }
     }
   }
 }

@@ -68,7 +68,7 @@ test "whatever the orders, each beat has the shape it was given, as far as there
     }
 
     for i, rider in app.drive.riders {
-      expect (rider.post, rider.beat_end) == (spot_of(plans[i].post), spot_of(plans[i].end()))
+      expect (rider.post, rider.beat_end()) == (spot_of(plans[i].post), spot_of(plans[i].end()))
     }
   }
 }

@@ -13,8 +13,8 @@ fn Drive.give_orders(edit self, gap: F64) {
     edit rider = @riders[index]
     (east, south) = meters_between(rider.post, station.moved(across))
     rider.move_post(east, south)
-    (end_east, end_south) = meters_between(rider.beat_end, station.moved(-across))
-    _ = rider.stretch_beat(end_east, end_south)
+    (end_east, end_south) = meters_between(rider.beat_end(), station.moved(-across))
+    rider.stretch_beat(end_east, end_south) catch _ {}
   }
 }
 

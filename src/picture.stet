@@ -195,7 +195,7 @@ fn Ground.draw_wing(self, edit frame: Frame, wing: Wing) {
 
 fn Ground.draw_beat(self, edit frame: Frame, drive: Drive, gaucho: Gaucho) {
   rider = drive.riders[Int(gaucho)]
-  (post, end) = (@cell_of(rider.post), @cell_of(rider.beat_end))
+  (post, end) = (@cell_of(rider.post), @cell_of(rider.beat_end()))
   for cell in line(post, end) { @mark(edit frame, cell, "·", poncho(gaucho)) }
   @mark(edit frame, end, "○", poncho(gaucho))
   @mark(edit frame, post, "●", poncho(gaucho))

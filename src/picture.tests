@@ -131,7 +131,7 @@ test "only a badge can hide an animal that's still to be driven" (
   var drive = Drive.new(seed)
   drive.run_wings_out(north, south)
   drive.riders[1].move_post(20, 0)
-  _ = drive.riders[1].stretch_beat(12, 6)
+  drive.riders[1].stretch_beat(12, 6)
 
   ground = Ground { columns, rows, lateness: 0.0, chosen_riders: [] }
   glyphs = drawn(drive, columns, rows).text().lines().map(line => line.char_list())

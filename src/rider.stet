@@ -8,45 +8,65 @@ const beat_reach = 14 * meter
 const walk = 3.0
 const trot = 6.0
 
+pub type Refusal = at_edge | too_long
+
+// The way from a post to the end of its beat, in millimeters.
+data Shape { east: Int = 0, south: Int = 0 }
+
 // If the beat ends at the post, he stands there.
 pub type Rider {
   pub readonly spot: Spot,
   pub readonly post: Spot,
-  pub readonly beat_end: Spot,
+  beat: Shape = Shape {},  // as the player gave it, whether or not there's room for it
   is_riding_out: Bool = false,
 }
   // A beat is short.
-  claim (@beat_end.x - @post.x).abs() <= 14_000 and (@beat_end.y - @post.y).abs() <= 14_000
+  claim @beat.east.abs() <= 14_000 and @beat.south.abs() <= 14_000
 
-  // He and all of his beat are on the near side of the fence.
-  claim @spot.x < fence_x and @post.x < fence_x and @beat_end.x < fence_x
+  // He and his post are on the near side of the fence.
+  claim @spot.x < fence_x and @post.x < fence_x and is_within_edges(@post)
 
-fn is_short(post: Spot, end: Spot) -> Bool {
-  (end.x - post.x).abs() <= beat_reach and (end.y - post.y).abs() <= beat_reach
-}
+fn Shape.is_short(self) -> Bool { @east.abs() <= beat_reach and @south.abs() <= beat_reach }
 
-// Returns the spot that's this many meters east and south, stopping at the near paddock's edges.
-fn shifted(spot: Spot, east: i8, south: i8) -> Spot {
+// Returns the spot that's this far east and south, stopping at the near paddock's edges.
+fn shifted(spot: Spot, east: Int, south: Int) -> Spot {
   Spot {
-    x: (spot.x + Int(east) * meter).clamp(0, fence_x - meter),
-    y: (spot.y + Int(south) * meter).clamp(meter, field.height - meter),
+    x: (spot.x + east).clamp(0, fence_x - meter),
+    y: (spot.y + south).clamp(meter, field.height - meter),
   }
 }
 
-pub fn Rider.new(spot: Spot) -> Rider {
-  require not spot.is_beyond_gate()
+fn is_within_edges(spot: Spot) -> Bool { shifted(spot, 0, 0) == spot }
 
-  Rider { spot, post: spot, beat_end: spot }
+pub fn Rider.new(spot: Spot) -> Rider {
+  require is_within_edges(spot)
+
+  Rider { spot, post: spot }
 }
 
-// The beat moves with the post.
+// Returns the end of the beat as it's drawn and ridden, which is as much of it as there's room for.
+pub fn Rider.beat_end(self) -> Spot {
+  // It's short, and on the near side of the fence.
+  claim (result.x - @post.x).abs() <= 14_000 and (result.y - @post.y).abs() <= 14_000
+  claim result.x < fence_x
+
+  // Along each axis, only an edge keeps it from its shape.
+  claim result.x == (@post.x + @beat.east).clamp(0, 57_000)
+  claim result.y == (@post.y + @beat.south).clamp(1000, 41_000)
+
+  shifted(@post, @beat.east, @beat.south)
+}
+
 pub fn Rider.move_post(edit self, east: i8, south: i8) {
-  @post = shifted(@post, east, south)
-  @beat_end = shifted(@beat_end, east, south)
+  claim @beat == old @beat
+
+  @post = shifted(@post, Int(east) * meter, Int(south) * meter)
 }
 
 // This is `Rider.move_post` for claims, which can't edit a rider.
 fn after_moves(take rider: Rider, moves: [(i8, i8)]) -> Rider {
+  claim result.beat == (old rider).beat
+
   for (east, south) in moves { rider.move_post(east, south) }
   rider
 }
@@ -54,24 +74,32 @@ fn after_moves(take rider: Rider, moves: [(i8, i8)]) -> Rider {
 // Wherever a post has been meanwhile, its beat is as it was once the post is back.
 pub proof fn a_beat_springs_back(rider: Rider, moves: [(i8, i8)]) {
   claim if after_moves(rider, moves) returns moved and moved.post == rider.post {
-    moved.beat_end == rider.beat_end
+    moved.beat_end() == rider.beat_end()
   }
 }
 
-// Returns false if the beat would be too long.
-pub fn Rider.stretch_beat(edit self, east: i8, south: i8) -> Bool {
-  end = shifted(@beat_end, east, south)
-  if not is_short(@post, end) { return false }
-  @beat_end = end
-  true
+// Moves the end of the beat as it's drawn, or fails with a Refusal.
+pub fn Rider.stretch_beat(edit self, east: i8, south: i8) {
+  // What's then drawn becomes its shape, and a refusal changes nothing.
+  claim if fails {
+    self == old self
+  } else {
+    @beat_end().x == @post.x + @beat.east and @beat_end().y == @post.y + @beat.south
+  }
+
+  end = shifted(@beat_end(), Int(east) * meter, Int(south) * meter)
+  beat = Shape { east: end.x - @post.x, south: end.y - @post.y }
+  if end == @beat_end() { fail Refusal.at_edge }
+  if not beat.is_short() { fail Refusal.too_long }
+  @beat = beat
 }
 
-pub fn Rider.clear_beat(edit self) { @beat_end = @post }
+pub fn Rider.clear_beat(edit self) { @beat = Shape {} }
 
 pub fn Rider.tick(edit self) {
-  goal = if @is_riding_out { @beat_end } else { @post }
+  goal = if @is_riding_out { @beat_end() } else { @post }
   distance = @spot.distance_to(goal)
-  is_catching_up = distance > @post.distance_to(@beat_end) + 2.0
+  is_catching_up = distance > @post.distance_to(@beat_end()) + 2.0
   stride = (if is_catching_up { trot } else { walk }) * tick_seconds
   if distance > stride {
     proof field.a_stride_does_not_overshoot(@spot, goal, stride)

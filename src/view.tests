@@ -47,11 +47,11 @@ test "the arrows move the chosen rider's post, and wasd his beat" {
   expect player.press("1{right}{right}{down}ssd").contains("Fierro")
   expect player.app.drive.riders.map(rider => rider.post)
     == [at(7.0, 9.0), at(3.0, 21.0), at(3.0, 35.0)]
-  expect player.app.drive.riders[0].beat_end == at(9.0, 13.0)
+  expect player.app.drive.riders[0].beat_end() == at(9.0, 13.0)
   _ = player.press("wa")
-  expect player.app.drive.riders[0].beat_end == at(7.0, 11.0)
+  expect player.app.drive.riders[0].beat_end() == at(7.0, 11.0)
   _ = player.press("x")
-  expect player.app.drive.riders[0].beat_end == at(7.0, 9.0)
+  expect player.app.drive.riders[0].beat_end() == at(7.0, 9.0)
 }
 
 test "0 gives an order to all three riders" {
@@ -64,7 +64,7 @@ test "0 gives an order to all three riders" {
 fn Player.beat_after(edit self, gaucho: Gaucho, keys: Str) -> (Spot, Spot) {
   _ = @press(keys)
   rider = @app.drive.riders[Int(gaucho)]
-  (rider.post, rider.beat_end)
+  (rider.post, rider.beat_end())
 }
 
 const edge_notice = "The beat is at the edge of the paddock."
