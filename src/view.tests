@@ -117,6 +117,13 @@ test "the arrows can't carry a wing into the herd" {
   expect player.app.drive.fences.tip(:north) == at(38.0, 14.0)
 }
 
+test "a wing's number gives way to an animal, and comes back" {
+  var player = Player.new()
+  animal = player.press(" ").lines()[8].char_list()[38]
+  expect player.press("4{left.repeat(7)}").lines()[8].char_list()[38] == animal
+  expect player.press(right).lines()[8].char_list()[40] == '4'
+}
+
 test "the arrows can roll a wing right up to its gatepost" {
   var player = Player.new()
   _ = player.press("4{down.repeat(2)}{right.repeat(3)}")
