@@ -121,7 +121,29 @@ fn Drive.run_wings_out(edit self, north: Spread, south: Spread) {
   }
 }
 
-test "only a badge can hide an animal that's still to be driven" (
+// The tip of each wing shows an animal, in reverse, if there's one in its cell, and else a number.
+// Returns the wings that have an animal there.
+fn check_wing_tips(drive: Drive, columns: Columns, rows: Rows) -> List<Wing> {
+  ground = Ground { columns, rows, lateness: 0.0, chosen_riders: [] }
+  frame = drawn(drive, columns, rows)
+  var occupied = List<Wing>()
+  for wing in Wing.all {
+    tip = ground.cell_of(drive.fences.tip(wing))
+    if drive.riders.any(rider => ground.cell_of(rider.spot) == tip) { continue }
+
+    glyph = frame.text().lines()[tip.row].char_list()[tip.column]
+    if drive.herd.cattle.any(animal => ground.cell_of(animal.spot) == tip) {
+      expect is_animal(glyph) and styles_of(frame)[tip.row][tip.column].reverse
+      occupied.push(wing)
+    } else {
+      expect glyph == ['4', '5'][Int(wing)]
+    }
+  }
+
+  occupied
+}
+
+test "only a rider's number can hide an animal that's still to be driven" (
   seed: u16,
   north: Spread,
   south: Spread,
@@ -138,8 +160,29 @@ test "only a badge can hide an animal that's still to be driven" (
   for animal in drive.herd.cattle {
     cell = ground.cell_of(animal.spot)
     glyph = glyphs[cell.row][cell.column]
-    expect is_animal(glyph) or glyph is '1'..='5'
+    expect is_animal(glyph) or glyph is '1'..='3'
   }
+
+  _ = check_wing_tips(drive, columns, rows)
+}
+
+test "the number of a rolled-up wing gives way to the cattle that pass, on the fence too" {
+  set_time_limit(120s)
+  var drive = Drive.new(1), passed = Set<Wing>()
+  drive.move_wing(:north, 6, 4)
+  drive.move_wing(:south, 6, -4)
+  for second in 0..150 {
+    if second % 3 == 0 {
+      for edit rider in drive.riders { rider.move_post(1, 0) }
+    }
+
+    for _ in 0..10 { drive.tick() }
+
+    // On 20 rows, each tip is in a gatepost's cell.
+    passed.extend(check_wing_tips(drive, 80, 20))
+  }
+
+  expect passed.size == 2
 }
 
 // Returns the frame as a terminal with these colors shows it.
