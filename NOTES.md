@@ -24,6 +24,8 @@
 7. The whole herd can be brought through before dusk, and it doesn't get there by itself.
 8. Moving a post never changes the shape that its beat has wherever there's room for it. A rider and
    his beat stay in the near paddock, and a beat reaches at most 14 m along each axis.
+9. Every cell of the near paddock that holds cattle shows one of them, with a mark that's true of
+   it, unless a rider's number is there.
 
 ## Other rules
 - An animal sees all around but for 60 degrees behind it. Fences and other cattle hide nothing.
@@ -38,8 +40,9 @@
   Till then she's drawn in red like the rest, and not as a `!`.
 - Cattle steer away from each other but don't collide, so in a pressed herd several share one cell
   of the screen.
-- An animal that shares a cell with a wing is drawn in reverse. A rider's or a wing's number hides
-  one in its cell, and the fence hides one that's just beyond it.
+- An animal that shares a cell with a wing is drawn in reverse. At the wing's tip, even on the
+  fence, it takes the place of the number until it leaves. Elsewhere the fence hides an animal
+  that's just beyond it.
 - Cattle balk at the gate, and move clear of it once they're through.
 - Riders pass over the wings.
 - A post stops at the west edge, and 1 m from the fence and the north and south edges. So does the

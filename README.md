@@ -64,8 +64,9 @@ adds a little. Anything over 2,000 is fine work.
 - A rider gets to his post and rides his beat, at no more than a trot.
 - On a few sample herds, steady work gets them all through, rough work scores far less, and a herd
   that's left alone doesn't make the trip.
-- The screen, including the tally and the scores that it shows, the keys and `--herd`. No wing hides
-  an animal, each animal's mark is true of it, and a rider's ring shows on any terminal.
+- The screen, including the tally and the scores that it shows, the keys and `--herd`. No wing or
+  wing's number hides an animal, each animal's mark is true of it, and a rider's ring shows on any
+  terminal.
 
 ## What's checked at run time
 The proofs don't rule out a crash. Indexes and arithmetic that aren't proved safe are checked as the

@@ -45,6 +45,10 @@ pub fn draw(edit frame: Frame, drive: Drive, chosen: [Gaucho]) {
   ground.draw_grass(edit frame)
   for gaucho in Gaucho.all { ground.draw_beat(edit frame, drive, gaucho) }
   for wing in Wing.all { ground.draw_wing(edit frame, wing) }
+  for wing in Wing.all {
+    ground.badge(edit frame, drive.fences.tip(wing), Int(wing) + 4, timber)
+  }
+
   for animal in drive.herd.cattle { ground.draw_animal(edit frame, animal) }
   for cow in drive.herd.cattle {
     if cow.seeks_calf(drive.fences) {
@@ -53,10 +57,6 @@ pub fn draw(edit frame: Frame, drive: Drive, chosen: [Gaucho]) {
   }
 
   ground.draw_fence(edit frame)
-  for wing in Wing.all {
-    ground.badge(edit frame, drive.fences.tip(wing), Int(wing) + 4, timber)
-  }
-
   for gaucho in Gaucho.all {
     ground.badge(edit frame, drive.riders[Int(gaucho)].spot, Int(gaucho) + 1, poncho(gaucho))
   }
@@ -129,7 +129,7 @@ fn Ground.mark(self, edit frame: Frame, cell: Cell, glyph: Str, color: Color) {
 // An animal that shares a cell with a wing is drawn in reverse, so that neither is lost from view.
 fn Ground.mark_animal(self, edit frame: Frame, spot: Spot, glyph: Str, color: Color) {
   cell = @cell_of(spot)
-  is_by_wing = Wing.all.any(wing => @wing_cells(wing).has(cell))
+  is_by_wing = @is_wing_tip(cell) or Wing.all.any(wing => @wing_cells(wing).has(cell))
   style = Style { color, background: @shade(cell).color(), reverse: is_by_wing }
   frame.put(cell.column, cell.row, glyph, style)
 }
@@ -152,6 +152,10 @@ fn line(from: Cell, to: Cell) -> List<Cell> {
 
 fn Ground.wing_cells(self, wing: Wing) -> List<Cell> {
   line(@cell_of(@fences.tip(wing)), @cell_of(wing.gatepost()))
+}
+
+fn Ground.is_wing_tip(self, cell: Cell) -> Bool {
+  Wing.all.any(wing => @cell_of(@fences.tip(wing)) == cell)
 }
 
 fn Ground.draw_grass(self, edit frame: Frame) {
@@ -177,13 +181,15 @@ fn Ground.draw_grass(self, edit frame: Frame) {
   }
 }
 
+// This leaves a wing's tip alone, where there's already its number or an animal.
 fn Ground.draw_fence(self, edit frame: Frame) {
   north = @cell_of(Spot { x: fence_x, y: field.gate_north - 1 }).row
   south = @cell_of(Wing.south.gatepost()).row
   for row in 0..@rows {
-    if north < row < south { continue }
+    cell = Cell { column: @fence_column(), row }
+    if north < row < south or @is_wing_tip(cell) { continue }
     glyph = if row == north or row == south { "█" } else { "╫" }
-    @mark(edit frame, Cell { column: @fence_column(), row }, glyph, timber)
+    @mark(edit frame, cell, glyph, timber)
   }
 }
 
