@@ -1,4 +1,5 @@
 import colors { ColorSupport }
+import ./terminals { as_shown }
 
 fn drawn(drive: Drive, columns: Int, rows: Int) -> Frame {
   var frame = Frame.new((columns, rows))
@@ -183,13 +184,6 @@ test "the number of a rolled-up wing gives way to the cattle that pass, on the f
   }
 
   expect passed.size == 2
-}
-
-// Returns the frame as a terminal with these colors shows it.
-fn as_shown(frame: Frame, palette: ColorSupport) -> Frame {
-  var terminal = tui.Pane.new(frame.columns, frame.rows, 0)
-  _ = terminal.push(frame.runs().map(row => tui.format_runs(row, palette)).join("\r\n"))
-  terminal.frame(0)
 }
 
 test "the ring around a rider shows on a terminal with 16 colors" {

@@ -1,6 +1,8 @@
 // A Session runs the view with no terminal.
+import colors { ColorSupport }
 import ./drive { Gaucho }
 import ./field { Spot, at }
+import ./terminals { as_shown, cells_of }
 
 const up = "\x1b[A"
 const down = "\x1b[B"
@@ -22,7 +24,11 @@ fn Player.at_start(size: (Int, Int)) -> Player {
 // Returns the text on the screen after these keys.
 fn Player.press(edit self, keys: Str) -> Text {
   @session.send_keys(keys)
-  @session.render((edit provider) => with ui.View = edit provider { show(edit @app) }).text()
+  @frame().text()
+}
+
+fn Player.frame(edit self) -> tui.Frame {
+  @session.render((edit provider) => with ui.View = edit provider { show(edit @app) })
 }
 
 fn Player.wait(edit self, ticks: Int) -> Text {
@@ -143,6 +149,49 @@ test "the player is warned before the herd circles" {
   for _ in 0..40 { news.add(player.wait(1).lines()[22]) }
   (earlier, later) = news.cut_text("circling!")
   expect earlier.contains("uneasy") and later is not none
+}
+
+// Returns the row and the column of a spot, on a screen of 80 by 24.
+fn place_of(spot: Spot) -> (Int, Int) { (1 + spot.y / 2000, spot.x / 1000) }
+
+// An animal's mark is the same whatever ground it stands on.
+fn without_ground(cell: (Char, Style)) -> (Char, Style) {
+  (cell.0, Style { ..cell.1, background: :usual })
+}
+
+test "calm, uneasy, circling and blind cattle have four looks, and the help shows the same" {
+  palette: ColorSupport = each(:no_color, :ansi16, :true_color)
+  var player = Player.new()
+  _ = player.press("2{right.repeat(14)}")
+  while not player.wait(1).contains("circling!") {}
+
+  (cattle, cruz) = (player.app.drive.herd.cattle, player.app.drive.riders[1].spot)
+  screen = cells_of(as_shown(player.frame(), palette))
+  var looks = List.filled(4, List<(Char, Style)>())
+  for animal in cattle {
+    (row, column) = place_of(animal.spot)
+    is_alone = cattle.count(other => place_of(other.spot) == (row, column)) == 1
+    if not is_alone or screen[row][column].0 is '!' | '2' { continue }
+
+    is_blind = animal.spot.distance_to(cruz) < 11.0 and not animal.can_see(cruz)
+    kind = if animal.mood() is :calm and is_blind { 3 } else { Int(animal.mood()) }
+    looks[kind].push_unique(without_ground(screen[row][column]))
+  }
+
+  // With no cattle behind it, every mark on the screen is the help's own.
+  _ = player.press("?")
+  help = player.session.render((edit provider) => with ui.View = edit provider {
+    dialogs.show(edit player.app)
+  })
+
+  in_help = cells_of(as_shown(help, palette)).flat_map(row => row.map(without_ground))
+  for marks in looks {
+    expect not marks.is_empty()
+    for mark in marks {
+      expect looks.count(others => others.has(mark)) == 1
+      expect in_help.has(mark)
+    }
+  }
 }
 
 test "once the herd has settled, the player is told how many cows are looking for a calf" {

@@ -1,0 +1,16 @@
+// Helpers for tests of what a terminal really shows.
+import colors { ColorSupport }
+import extra/tui { Frame, Style }
+
+// Returns the frame as a terminal with these colors shows it.
+pub fn as_shown(frame: Frame, palette: ColorSupport) -> Frame {
+  var terminal = tui.Pane.new(frame.columns, frame.rows, 0)
+  _ = terminal.push(frame.runs().map(row => tui.format_runs(row, palette)).join("\r\n"))
+  terminal.frame(0)
+}
+
+// Returns each cell's glyph and style, by row and then by column.
+pub fn cells_of(frame: Frame) -> List<List<(Char, Style)>> {
+  frame.runs()
+    .map(row => row.flat_map(run => run.text.char_list().map(glyph => (glyph, run.style))))
+}
