@@ -1,5 +1,6 @@
 import colors { ColorSupport }
-import ./terminals { as_shown }
+import ./animal { Kind }
+import ./terminals { as_shown, cells_of }
 
 fn drawn(drive: Drive, columns: Int, rows: Int) -> Frame {
   var frame = Frame.new((columns, rows))
@@ -236,6 +237,53 @@ test "the whole edge of a ring shows, on any terminal and at any hour" (
         and is_near[row][column - 1]
         and is_near[row][column + 1]
       if not is_well_inside { expect is_marked == is_near[row][column] }
+    }
+  }
+}
+
+type Condition = calm | blind | uneasy | circling
+
+// Draws one animal, which faces this many eighths of a turn from east, and returns its cell.
+fn mark_as_seen(
+  condition: Condition,
+  kind: Kind,
+  eighths: Int,
+  spot: Spot,
+  palette: ColorSupport,
+) -> (Char, Style) {
+  heading = field.direction(F64(eighths) * tau / 8.0)
+  stress = match condition {
+    :calm | :blind => 0.0
+    :uneasy => 0.4
+    :circling => 0.8
+  }
+
+  rider = spot.moved(heading * if condition is :blind { -5.0 } else { 5.0 })
+  ground = Ground { columns: 20, rows: 7, lateness: 0.0, chosen_riders: [rider] }
+  var frame = Frame.new((20, 7))
+  ground.draw_animal(edit frame, Animal { id: 0, spot, heading, stress, kind })
+  cell = ground.cell_of(spot)
+  cells_of(as_shown(frame, palette))[cell.row][cell.column]
+}
+
+test "on any terminal, a mark tells how an animal is, which way it faces and if it's a calf" {
+  palette = each(ColorSupport.all)
+  (in_the_open, by_wing) = (field.at(20.0, 21.0), field.at(53.0, 15.0))
+  var seen = List<(Char, Style)>()
+  for condition in Condition.all {
+    for (kind, turn) in [(Kind.steer, 1), (Kind.calf(1), 2)] {
+      for point in 0..8 / turn {
+        marks = [in_the_open, by_wing].map(spot => {
+          mark_as_seen(condition, kind, point * turn, spot, palette)
+        })
+
+        for mark in marks {
+          expect not seen.has(mark)
+          expect is_animal(mark.0) and tui.display_width("{mark.0}") == 1
+        }
+
+        seen.extend(marks)
+      }
     }
   }
 }
