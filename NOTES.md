@@ -9,8 +9,6 @@
   him.
 - Does an animal follow every companion that it sees? Here it follows only those within 7 m that
   aren't coming toward it.
-- Must the game be playable without color? Here only color tells which animals are uneasy, circling
-  or blind to a rider. With 16 colors, the near paddock is yellow, as the uneasy cattle are.
 - May the gauchos ride through the gate? Here they stay on the near side of the fence.
 
 ## Rules that must always hold
@@ -37,7 +35,9 @@
   fence or a wing. She looks around when it has been out of sight for six seconds.
 - A calf drifts toward its mother when it sees her within 12 m.
 - A circling animal can't be steered, and a circling cow doesn't seek her calf until she settles.
-  Till then she's drawn in red like the rest, and not as a `!`.
+  Till then she's drawn as circling like the rest, and not as a `!`.
+- A cow who seeks her calf is a `!`, even if she's uneasy or can't see a rider. Any other animal is
+  marked as blind only if it's calm, and sees none of the chosen riders whose rings it's in.
 - Cattle steer away from each other but don't collide, so in a pressed herd several share one cell
   of the screen.
 - An animal that shares a cell with a wing is drawn in reverse. At the wing's tip, even on the

@@ -7,14 +7,22 @@ ease two hundred cattle through one gate.
     tmp/main              # a random herd
     tmp/main --herd 3     # the same herd every time
 
-It's best on a terminal of 80 by 24 or more, with at least 256 colors.
+It's best on a terminal of 80 by 24 or more. It needs no color, but its font has to have the marks
+below.
 
 ## Playing
 Each arrow is an animal, and points the way it faces. The pale, dotted ring around a rider is where
 cattle feel him. Come behind an animal's shoulder and it walks on. Come ahead and it turns back.
-Right on its tail you're in its blind spot, and it's drawn in blue. The rest follow those they see.
-Yellow cattle are uneasy, and red ones are circling, so back off. A `!` is a cow who's looking for
-her calf (`>`), and she'll come back through the gate for it.
+Right on its tail you're in its blind spot. The rest follow those they see. If cattle are uneasy or
+circling, back off. A `!` is a cow who's looking for her calf, and she'll come back through the gate
+for it.
+
+| The animal | Grown | Calf | Color |
+|-|-|-|-|
+| is calm | `→` | `>` | white |
+| can't see your rider | `⇨` | `▷` | blue |
+| is uneasy | `⇒` | `⊃` | yellow, and underlined |
+| is circling | `➡` | `►` | red |
 
 | Key | What it does |
 |-|-|
@@ -65,8 +73,8 @@ adds a little. Anything over 2,000 is fine work.
 - On a few sample herds, steady work gets them all through, rough work scores far less, and a herd
   that's left alone doesn't make the trip.
 - The screen, including the tally and the scores that it shows, the keys and `--herd`. No wing or
-  wing's number hides an animal, each animal's mark is true of it, and a rider's ring shows on any
-  terminal.
+  wing's number hides an animal, and each animal's mark is true of it. On any terminal, no two marks
+  are alike, and a rider's ring shows. The help's marks are the field's.
 
 ## What's checked at run time
 The proofs don't rule out a crash. Indexes and arithmetic that aren't proved safe are checked as the

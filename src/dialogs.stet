@@ -1,6 +1,6 @@
 // The boxes that open over the field. The day stands still while one is open.
 import extra/term_ui as ui
-import extra/tui { Color, Run, Style }
+import extra/tui { Run, Style }
 import ./app { App, random_herd }
 import ./drive { Ending }
 import ./herd { head_count }
@@ -9,6 +9,7 @@ import ./score { Percent }
 
 // The colors of all that isn't the field. They're dark, so that the field's colors show up on them.
 pub const panel_style = Style { color: :rgb(200, 190, 170), background: :rgb(28, 24, 20) }
+const key_style = Style { color: picture.calm_color, bold: true }
 
 pub fn show(edit app: App) {
   if app.drive.ending() is some(ending) { return results(edit app, ending) }
@@ -30,26 +31,25 @@ fn help(edit app: App) {
       Work with the edge of the pale ring. Press too hard and they circle.
       """)
     ui.separator()
-    ui.row(gap: 3, () => {
-      symbol("→", picture.calm_color, "cattle")
-      symbol(">", picture.calm_color, "calf")
-      symbol("!", picture.searching_color, "cow seeking her calf")
-      symbol("●··○", picture.poncho(:cruz), "post and beat")
-    })
+    for look in picture.Look.all {
+      ui.row(gap: 3, () => {
+        symbol(spaced(look.grown), look.style(), look.meaning.pad_end(20))
+        symbol(spaced(look.calf), look.style(), "calf")
+      })
+    }
 
     ui.row(gap: 3, () => {
-      symbol("→", picture.unaware_color, "can't see your rider")
-      symbol("→", picture.uneasy_color, "uneasy")
-      symbol("→", picture.circling_color, "circling")
+      symbol("!", Style { color: picture.searching_color }, "cow seeking her calf")
+      symbol("→", Style { color: picture.calm_color, reverse: true }, "by a wing")
+      symbol("●··○", Style { color: picture.poncho(:cruz) }, "post and beat")
     })
 
     ui.separator()
-    symbol("1 2 3 ", picture.calm_color, "choose a rider, or 0 for all three")
-    symbol("4 5   ", picture.calm_color, "choose a fence wing. Open them wide to make a funnel")
-    symbol("←↑↓→  ", picture.calm_color, "move the rider's post, or the wing's tip")
-    symbol("wasd  ", picture.calm_color, "stretch a beat out from the post. x clears it")
-    symbol("space ", picture.calm_color, "pause, to give orders at leisure. f runs the day faster")
-    ui.separator()
+    symbol("1 2 3 ", key_style, "choose a rider, or 0 for all three")
+    symbol("4 5   ", key_style, "choose a fence wing. Open them wide to make a funnel")
+    symbol("←↑↓→  ", key_style, "move the rider's post, or the wing's tip")
+    symbol("wasd  ", key_style, "stretch a beat out from the post. x clears it")
+    symbol("space ", key_style, "pause, to give orders at leisure. f runs the day faster")
     captioned([("Enter", "ride")])
     if ui.is_pressed(:enter) or ui.is_pressed(:escape) or ui.is_pressed(:char('?')) {
       app.dialog = none
@@ -106,18 +106,17 @@ fn box(title: Str, columns: Size, children: fn()) {
   )
 }
 
-fn symbol(glyph: Str, color: Color, meaning: Str) {
-  ui.styled_text([
-    Run { text: glyph, style: Style { color, bold: true } },
-    Run { text: " {meaning}" },
-  ])
+fn symbol(glyph: Str, style: Style, meaning: Str) {
+  ui.styled_text([Run { text: glyph, style }, Run { text: " {meaning}" }])
 }
+
+fn spaced(glyphs: Str) -> Text { glyphs.char_list().map(glyph => "{glyph}").join(" ") }
 
 // Draws a row of numbers or keys, each with its caption.
 pub fn captioned(items: [(Text, Text)]) {
   var runs = List<Run>()
   for (item, caption) in items {
-    runs.push(Run { text: " {item} ", style: Style { color: picture.calm_color, bold: true } })
+    runs.push(Run { text: " {item} ", style: key_style })
     runs.push(Run { text: caption })
   }
 

@@ -21,8 +21,20 @@ const ink: Color = :rgb(20, 16, 12)
 pub const calm_color: Color = :rgb(245, 238, 222)
 pub const uneasy_color: Color = :rgb(255, 205, 40)
 pub const circling_color: Color = :rgb(255, 95, 75)
-pub const unaware_color: Color = :rgb(120, 170, 255)
+const unaware_color: Color = :rgb(120, 170, 255)
 pub const searching_color: Color = :rgb(255, 140, 230)
+
+// How an animal is drawn. Each look has glyphs of its own, since a terminal may have no colors or
+// styles. They go clockwise from east.
+pub table Look | grown: Str | calf: Str | color: Color   | meaning: Str {
+  calm         | "→↘↓↙←↖↑↗" | ">v<^"    | calm_color     | "calm"
+  unaware      | "⇨⬂⇩⬃⇦⬁⇧⬀" | "▷▽◁△"    | unaware_color  | "can't see your rider"
+  uneasy       | "⇒⇘⇓⇙⇐⇖⇑⇗" | "⊃∪⊂∩"    | uneasy_color   | "uneasy"
+  circling     | "➡⬊⬇⬋⬅⬉⬆⬈" | "►▼◄▲"    | circling_color | "circling"
+}
+
+// In a small font a double arrow is much like a hollow one, so the uneasy are underlined too.
+pub fn Look.style(self) -> Style { Style { color: @color, underline: self is :uneasy } }
 
 pub table poncho(gaucho: Gaucho) -> Color {
   :fierro => :rgb(255, 150, 70)
@@ -52,7 +64,7 @@ pub fn draw(edit frame: Frame, drive: Drive, chosen: [Gaucho]) {
   for animal in drive.herd.cattle { ground.draw_animal(edit frame, animal) }
   for cow in drive.herd.cattle {
     if cow.seeks_calf(drive.fences) {
-      ground.mark_animal(edit frame, cow.spot, "!", searching_color)
+      ground.mark_animal(edit frame, cow.spot, "!", Style { color: searching_color })
     }
   }
 
@@ -127,10 +139,10 @@ fn Ground.mark(self, edit frame: Frame, cell: Cell, glyph: Str, color: Color) {
 }
 
 // An animal that shares a cell with a wing is drawn in reverse, so that neither is lost from view.
-fn Ground.mark_animal(self, edit frame: Frame, spot: Spot, glyph: Str, color: Color) {
+fn Ground.mark_animal(self, edit frame: Frame, spot: Spot, glyph: Str, coat: Style) {
   cell = @cell_of(spot)
   is_by_wing = @is_wing_tip(cell) or Wing.all.any(wing => @wing_cells(wing).has(cell))
-  style = Style { color, background: @shade(cell).color(), reverse: is_by_wing }
+  style = Style { ..coat, background: @shade(cell).color(), reverse: is_by_wing }
   frame.put(cell.column, cell.row, glyph, style)
 }
 
@@ -208,19 +220,18 @@ fn Ground.draw_beat(self, edit frame: Frame, drive: Drive, gaucho: Gaucho) {
 }
 
 fn Ground.draw_animal(self, edit frame: Frame, animal: Animal) {
-  glyph = if animal.kind is :calf(_) {
-    [">", "v", "<", "^"][compass_point(animal.heading, 4)]
-  } else {
-    ["→", "↘", "↓", "↙", "←", "↖", "↑", "↗"][compass_point(animal.heading, 8)]
-  }
+  look = @look_of(animal)
+  glyphs = (if animal.kind is :calf(_) { look.calf } else { look.grown }).char_list()
+  glyph = glyphs[compass_point(animal.heading, glyphs.size)]
+  @mark_animal(edit frame, animal.spot, "{glyph}", look.style())
+}
 
-  color = match animal.mood() {
-    :circling => circling_color
-    :uneasy => uneasy_color
-    :calm => if @is_unaware(animal) { unaware_color } else { calm_color }
+fn Ground.look_of(self, animal: Animal) -> Look {
+  match animal.mood() {
+    :circling => :circling
+    :uneasy => :uneasy
+    :calm => if @is_unaware(animal) { :unaware } else { :calm }
   }
-
-  @mark_animal(edit frame, animal.spot, glyph, color)
 }
 
 // Whether a chosen rider would move this animal, if only it could see him.

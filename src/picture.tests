@@ -20,7 +20,7 @@ test "the fence has one gap, and the riders, wings and cattle are all in the pic
 test "an animal is drawn the way it faces, and marked if the rider is in its blind spot" {
   ground = Ground { columns: 2, rows: 1, lateness: 0.0, chosen_riders: [field.at(5.0, 5.0)] }
   (degrees, glyph, color) = each(
-    (0.0, "→", unaware_color),
+    (0.0, "⇨", unaware_color),
     (90.0, "↓", calm_color),
     (180.0, "←", calm_color),
     (-45.0, "↗", calm_color),
@@ -85,9 +85,16 @@ test "a frame of any size can be drawn" {
   expect drawn(Drive.new(1), columns, rows).text().contains("3") == (columns >= 2 and rows >= 1)
 }
 
-const animal_glyphs = "→↘↓↙←↖↑↗>v<^!"
+// The glyphs that point each way, clockwise from east.
+const pointing: [Str; 8] = [
+  "→⇨⇒➡>▷⊃►", "↘⬂⇘⬊", "↓⇩⇓⬇v▽∪▼", "↙⬃⇙⬋", "←⇦⇐⬅<◁⊂◄", "↖⬁⇖⬉", "↑⇧⇑⬆^△∩▲", "↗⬀⇗⬈",
+]
 
-fn is_animal(glyph: Char) -> Bool { animal_glyphs.char_list().has(glyph) }
+fn is_one_of(glyph: Char, glyphs: Str) -> Bool { glyphs.char_list().has(glyph) }
+
+fn is_animal(glyph: Char) -> Bool { glyph == '!' or pointing.any(way => is_one_of(glyph, way)) }
+
+fn is_calf(glyph: Char) -> Bool { is_one_of(glyph, ">v<^▷▽◁△⊃∪⊂∩►▼◄▲") }
 
 test "an animal that stands beside a wing is still in the picture" {
   var drive = Drive.new(1)
@@ -279,7 +286,8 @@ test "on any terminal, a mark tells how an animal is, which way it faces and if 
 
         for mark in marks {
           expect not seen.has(mark)
-          expect is_animal(mark.0) and tui.display_width("{mark.0}") == 1
+          expect is_one_of(mark.0, pointing[point * turn]) and is_calf(mark.0) == (kind is :calf(_))
+          expect tui.display_width("{mark.0}") == 1
         }
 
         seen.extend(marks)
@@ -301,7 +309,10 @@ fn is_true_of(animal: Animal, glyph: Char, color: Color, fences: Fences) -> Bool
   is_seeking = animal.misses_calf(fences) and animal.pivot is none
   if glyph == '!' { return is_seeking and color == searching_color }
   not is_seeking
-    and (glyph is '>' | 'v' | '<' | '^') == (animal.kind is :calf(_))
+    and is_calf(glyph) == (animal.kind is :calf(_))
+    and is_one_of(glyph, "⇨⬂⇩⬃⇦⬁⇧⬀▷▽◁△") == (color == unaware_color)
+    and is_one_of(glyph, "⇒⇘⇓⇙⇐⇖⇑⇗⊃∪⊂∩") == (color == uneasy_color)
+    and is_one_of(glyph, "➡⬊⬇⬋⬅⬉⬆⬈►▼◄▲") == (color == circling_color)
     and (color == circling_color) == (animal.pivot is not none)
     and (color == uneasy_color) == (animal.mood() is :uneasy)
 }

@@ -163,7 +163,9 @@ test "calm, uneasy, circling and blind cattle have four looks, and the help show
   palette: ColorSupport = each(:no_color, :ansi16, :true_color)
   var player = Player.new()
   _ = player.press("2{right.repeat(14)}")
-  while not player.wait(1).contains("circling!") {}
+  while player.app.drive.herd.cattle.count(animal => animal.mood() is :circling) < 9 {
+    player.app.advance()
+  }
 
   (cattle, cruz) = (player.app.drive.herd.cattle, player.app.drive.riders[1].spot)
   screen = cells_of(as_shown(player.frame(), palette))
