@@ -1,6 +1,6 @@
 // Helpers for tests of what a terminal really shows.
 import colors { ColorSupport }
-import extra/tui { Frame, Style }
+import extra/tui { Color, Frame, Style }
 
 // Returns the frame as a terminal with these colors shows it.
 pub fn as_shown(frame: Frame, palette: ColorSupport) -> Frame {
@@ -13,4 +13,11 @@ pub fn as_shown(frame: Frame, palette: ColorSupport) -> Frame {
 pub fn cells_of(frame: Frame) -> List<List<(Char, Style)>> {
   frame.runs()
     .map(row => row.flat_map(run => run.text.char_list().map(glyph => (glyph, run.style))))
+}
+
+const hues: [Color; 8] = [:black, :red, :green, :yellow, :blue, :magenta, :cyan, :white]
+
+// Returns the hue of one of the 16 colors, whether it's bright or dark.
+pub fn hue(color: Color) -> Color {
+  if color is :numbered(n) { hues[n % 8] } else { color }
 }

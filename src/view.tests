@@ -2,7 +2,7 @@
 import colors { ColorSupport }
 import ./drive { Gaucho }
 import ./field { Spot, at }
-import ./terminals { as_shown, cells_of }
+import ./terminals { as_shown, cells_of, hue }
 
 const up = "\x1b[A"
 const down = "\x1b[B"
@@ -159,14 +159,19 @@ fn without_ground(cell: (Char, Style)) -> (Char, Style) {
   (cell.0, Style { ..cell.1, background: :usual })
 }
 
-test "calm, uneasy, circling and blind cattle have four looks, and the help shows the same" {
-  palette: ColorSupport = each(:no_color, :ansi16, :true_color)
+fn Player.among_circling_cattle() -> Player {
   var player = Player.new()
   _ = player.press("2{right.repeat(14)}")
   while player.app.drive.herd.cattle.count(animal => animal.mood() is :circling) < 9 {
     player.app.advance()
   }
 
+  player
+}
+
+test "calm, uneasy, circling and blind cattle have four looks, and the help shows the same" {
+  palette: ColorSupport = each(:no_color, :ansi16, :true_color)
+  var player = Player.among_circling_cattle()
   (cattle, cruz) = (player.app.drive.herd.cattle, player.app.drive.riders[1].spot)
   screen = cells_of(as_shown(player.frame(), palette))
   var looks = List.filled(4, List<(Char, Style)>())
@@ -193,6 +198,17 @@ test "calm, uneasy, circling and blind cattle have four looks, and the help show
       expect looks.count(others => others.has(mark)) == 1
       expect in_help.has(mark)
     }
+  }
+}
+
+test "with 16 colors, no yellow animal stands on yellow ground" {
+  var player = Player.among_circling_cattle()
+  screen = cells_of(as_shown(player.frame(), :ansi16))
+  expect player.app.drive.herd.cattle.any(animal => animal.mood() is :uneasy)
+  for animal in player.app.drive.herd.cattle {
+    (row, column) = place_of(animal.spot)
+    (_, style) = screen[row][column]
+    expect hue(style.color) != hue(style.background)
   }
 }
 
