@@ -1,6 +1,6 @@
 import colors { ColorSupport }
 import ./animal { Kind }
-import ./terminals { as_shown, cells_of }
+import ./terminals { as_shown, cells_of, hue }
 
 fn drawn(drive: Drive, columns: Int, rows: Int) -> Frame {
   var frame = Frame.new((columns, rows))
@@ -292,6 +292,35 @@ test "on any terminal, a mark tells how an animal is, which way it faces and if 
 
         seen.extend(marks)
       }
+    }
+  }
+}
+
+// A small field, with ground in and out of a ring on each side of the fence.
+fn ground_at(second: Int) -> Ground {
+  Ground {
+    columns: 8,
+    rows: 3,
+    lateness: F64(second) / 300.0,
+    chosen_riders: [field.at(52.0, 21.0)],
+  }
+}
+
+test "with 16 colors, no animal stands on its own hue, anywhere or at any hour" {
+  color = each(calm_color, unaware_color, uneasy_color, circling_color, searching_color)
+  for second in 0..=300 {
+    ground = ground_at(second)
+    var frame = Frame.new((ground.columns, ground.rows))
+    for y in 0..42 by 14 {
+      for x in 0..80 by 6 {
+        ground.mark_animal(edit frame, field.at(F64(x), F64(y)), "→", Style { color })
+      }
+    }
+
+    cells = cells_of(as_shown(frame, :ansi16)).join([])
+    expect cells.size == ground.columns * ground.rows
+    for (glyph, style) in cells {
+      expect glyph == '→' and hue(style.color) != hue(style.background)
     }
   }
 }
