@@ -43,6 +43,8 @@
 - An animal that shares a cell with a wing is drawn in reverse. At the wing's tip, even on the
   fence, it takes the place of the number until it leaves. Elsewhere the fence hides an animal
   that's just beyond it.
+- With 16 colors, no animal is drawn on ground of its own hue, bright or dark. The near paddock is
+  black there.
 - Cattle balk at the gate, and move clear of it once they're through.
 - Riders pass over the wings.
 - A post stops at the west edge, and 1 m from the fence and the north and south edges. So does the

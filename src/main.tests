@@ -2,6 +2,8 @@
 import sockets { FakeSignals }
 import system { FakeEnv, FakeLog, FakeStdin, FakeStdout }
 import unix { FakeTerminal }
+import extra/tui
+import ./terminals { cells_of }
 
 with Env = FakeEnv.new(),
   Log = FakeLog.new(),
@@ -33,6 +35,20 @@ test "--herd gives the same herd every time, and another number gives another" {
   run_as_written()
   first = first_look("6")
   expect first_look("6") == first and first_look("7") != first
+}
+
+// Returns the color of the ground in this column of the field's top row, when TERM is `term`.
+fn ground_color(term: Str, column: Int) -> tui.Color {
+  Env.vars["TERM"] = term
+  (before_leaving_screen, _) = first_look("1").cut_bytes("\x1b[?1049l")
+  var screen = tui.Pane.new(80, 24, 0)
+  _ = screen.push(before_leaving_screen)
+  cells_of(screen.frame(0))[1][column].1.background
+}
+
+test "the ground suits the terminal's colors" {
+  run_as_written()
+  expect ground_color("xterm", 40) == :black
 }
 
 test "Ctrl-C isn't a success" {

@@ -1,4 +1,5 @@
 // Draws the field from above, stretched to fill a frame.
+import colors { ColorSupport }
 import math { tau }
 import random
 import extra/tui { Color, Frame, Style }
@@ -43,7 +44,7 @@ pub table poncho(gaucho: Gaucho) -> Color {
 }
 
 // The picture shows the flight zones of the `chosen` riders, and which cattle can't see them.
-pub fn draw(edit frame: Frame, drive: Drive, chosen: [Gaucho]) {
+pub fn draw(edit frame: Frame, drive: Drive, chosen: [Gaucho], palette: ColorSupport) {
   if frame.columns < 2 or frame.rows < 1 { return }
 
   ground = Ground {
@@ -52,6 +53,7 @@ pub fn draw(edit frame: Frame, drive: Drive, chosen: [Gaucho]) {
     lateness: 1.0 - F64(drive.ticks_left) / F64(day_ticks),
     chosen_riders: chosen.map(gaucho => drive.riders[Int(gaucho)].spot),
     fences: drive.fences,
+    palette,
   }
 
   ground.draw_grass(edit frame)
@@ -81,6 +83,7 @@ type Ground {
   lateness: F64,
   chosen_riders: List<Spot>,
   fences: Fences = Fences.new(),
+  palette: ColorSupport = :true_color,
 } where columns >= 2 and rows >= 1
 
 data Cell { column: Int, row: Int }
@@ -110,6 +113,8 @@ fn Ground.middle_of(self, cell: Cell) -> Spot {
   }
 }
 
+fn Ground.is_pasture(self, cell: Cell) -> Bool { cell.column >= @fence_column() }
+
 fn Ground.is_in_ring(self, cell: Cell) -> Bool {
   middle = @middle_of(cell)
   @chosen_riders.any(rider => rider.distance_to(middle) < flight_zone)
@@ -123,9 +128,15 @@ fn Ground.is_on_edge_of_ring(self, cell: Cell) -> Bool {
 }
 
 fn Ground.shade(self, cell: Cell) -> Shade {
-  grass = if cell.column >= @fence_column() { fresh_grass } else { dry_grass }
+  grass = if @is_pasture(cell) { fresh_grass } else { dry_grass }
   lit = grass.mix(twilight, 0.75 * @lateness * @lateness)
   if @is_in_ring(cell) { lit.mix(sunlight, 0.12) } else { lit }
+}
+
+fn Ground.color(self, cell: Cell) -> Color {
+  // With 16 colors, dry grass would round to the yellow of the uneasy cattle.
+  if @palette is :ansi16 and not @is_pasture(cell) { return :black }
+  @shade(cell).color()
 }
 
 fn Shade.mix(self, other: Shade, share: F64) -> Shade { self + (other - self) * share }
@@ -135,14 +146,14 @@ fn Shade.color(self) -> Color { :rgb(channel(@red), channel(@green), channel(@bl
 fn channel(level: F64) -> u8 { u8(level.to_int_clamped(0, 255)) }
 
 fn Ground.mark(self, edit frame: Frame, cell: Cell, glyph: Str, color: Color) {
-  frame.put(cell.column, cell.row, glyph, Style { color, background: @shade(cell).color() })
+  frame.put(cell.column, cell.row, glyph, Style { color, background: @color(cell) })
 }
 
 // An animal that shares a cell with a wing is drawn in reverse, so that neither is lost from view.
 fn Ground.mark_animal(self, edit frame: Frame, spot: Spot, glyph: Str, coat: Style) {
   cell = @cell_of(spot)
   is_by_wing = @is_wing_tip(cell) or Wing.all.any(wing => @wing_cells(wing).has(cell))
-  style = Style { ..coat, background: @shade(cell).color(), reverse: is_by_wing }
+  style = Style { ..coat, background: @color(cell), reverse: is_by_wing }
   frame.put(cell.column, cell.row, glyph, style)
 }
 

@@ -1,10 +1,9 @@
-import colors { ColorSupport }
 import ./animal { Kind }
 import ./terminals { as_shown, cells_of, hue }
 
-fn drawn(drive: Drive, columns: Int, rows: Int) -> Frame {
+fn drawn(drive: Drive, columns: Int, rows: Int, palette: ColorSupport = :true_color) -> Frame {
   var frame = Frame.new((columns, rows))
-  draw(edit frame, drive, [:cruz])
+  draw(edit frame, drive, [:cruz], palette)
   frame
 }
 
@@ -196,8 +195,8 @@ test "the number of a rolled-up wing gives way to the cattle that pass, on the f
 
 test "the ring around a rider shows on a terminal with 16 colors" {
   var without_ring = Frame.new((80, 21))
-  draw(edit without_ring, Drive.new(1), [])
-  expect as_shown(drawn(Drive.new(1), 80, 21), :ansi16).runs()
+  draw(edit without_ring, Drive.new(1), [], :ansi16)
+  expect as_shown(drawn(Drive.new(1), 80, 21, :ansi16), :ansi16).runs()
     != as_shown(without_ring, :ansi16).runs()
 }
 
@@ -226,7 +225,7 @@ test "the whole edge of a ring shows, on any terminal and at any hour" (
   columns: Columns,
   rows: Rows,
 ) {
-  bare = Ground { columns, rows, lateness: F64(second) / 300.0, chosen_riders: [] }
+  bare = Ground { columns, rows, lateness: F64(second) / 300.0, chosen_riders: [], palette }
   without_ring = bare.grass_as_seen(palette)
   with_ring = Ground { ..bare, chosen_riders: [rider] }.grass_as_seen(palette)
   is_near = List.filled_by(rows, row => {
@@ -266,7 +265,7 @@ fn mark_as_seen(
   }
 
   rider = spot.moved(heading * if condition is :blind { -5.0 } else { 5.0 })
-  ground = Ground { columns: 20, rows: 7, lateness: 0.0, chosen_riders: [rider] }
+  ground = Ground { columns: 20, rows: 7, lateness: 0.0, chosen_riders: [rider], palette }
   var frame = Frame.new((20, 7))
   ground.draw_animal(edit frame, Animal { id: 0, spot, heading, stress, kind })
   cell = ground.cell_of(spot)
@@ -297,19 +296,20 @@ test "on any terminal, a mark tells how an animal is, which way it faces and if 
 }
 
 // A small field, with ground in and out of a ring on each side of the fence.
-fn ground_at(second: Int) -> Ground {
+fn ground_at(second: Int, palette: ColorSupport) -> Ground {
   Ground {
     columns: 8,
     rows: 3,
     lateness: F64(second) / 300.0,
     chosen_riders: [field.at(52.0, 21.0)],
+    palette,
   }
 }
 
 test "with 16 colors, no animal stands on its own hue, anywhere or at any hour" {
   color = each(calm_color, unaware_color, uneasy_color, circling_color, searching_color)
   for second in 0..=300 {
-    ground = ground_at(second)
+    ground = ground_at(second, :ansi16)
     var frame = Frame.new((ground.columns, ground.rows))
     for y in 0..42 by 14 {
       for x in 0..80 by 6 {

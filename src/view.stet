@@ -1,4 +1,5 @@
 // What the screen shows, and what each key does.
+import colors { ColorSupport }
 import extra/term_ui as ui
 import extra/tui { Color, Key, Run, Style }
 import ./app { App, Choice }
@@ -28,10 +29,10 @@ table Step | arrow: Key | letter: Char | east: i8 | south: i8 {
 }
 
 // This runs again after every key or timer, so it changes the state only inside a handler.
-pub fn show(edit app: App) {
+pub fn show(edit app: App, palette: ColorSupport) {
   ui.column(height: :fill, style: panel_style, () => {
     scoreboard(app.drive)
-    ui.canvas((edit frame) => picture.draw(edit frame, app.drive, app.chosen_riders()))
+    ui.canvas((edit frame) => picture.draw(edit frame, app.drive, app.chosen_riders(), palette))
     status_line(app)
     key_line(app.choice)
   })

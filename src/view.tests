@@ -1,5 +1,4 @@
 // A Session runs the view with no terminal.
-import colors { ColorSupport }
 import ./drive { Gaucho }
 import ./field { Spot, at }
 import ./terminals { as_shown, cells_of, hue }
@@ -9,7 +8,7 @@ const down = "\x1b[B"
 const right = "\x1b[C"
 const left = "\x1b[D"
 
-type Player { app: App, session: ui.Session }
+type Player { app: App, session: ui.Session, palette: ColorSupport = :true_color }
 
 fn Player.new() -> Player {
   var player = Player.at_start((80, 24))
@@ -28,7 +27,7 @@ fn Player.press(edit self, keys: Str) -> Text {
 }
 
 fn Player.frame(edit self) -> tui.Frame {
-  @session.render((edit provider) => with ui.View = edit provider { show(edit @app) })
+  @session.render((edit provider) => with ui.View = edit provider { show(edit @app, @palette) })
 }
 
 fn Player.wait(edit self, ticks: Int) -> Text {
@@ -159,8 +158,9 @@ fn without_ground(cell: (Char, Style)) -> (Char, Style) {
   (cell.0, Style { ..cell.1, background: :usual })
 }
 
-fn Player.among_circling_cattle() -> Player {
+fn Player.among_circling_cattle(palette: ColorSupport) -> Player {
   var player = Player.new()
+  player.palette = palette
   _ = player.press("2{right.repeat(14)}")
   while player.app.drive.herd.cattle.count(animal => animal.mood() is :circling) < 9 {
     player.app.advance()
@@ -171,7 +171,7 @@ fn Player.among_circling_cattle() -> Player {
 
 test "calm, uneasy, circling and blind cattle have four looks, and the help shows the same" {
   palette: ColorSupport = each(:no_color, :ansi16, :true_color)
-  var player = Player.among_circling_cattle()
+  var player = Player.among_circling_cattle(palette)
   (cattle, cruz) = (player.app.drive.herd.cattle, player.app.drive.riders[1].spot)
   screen = cells_of(as_shown(player.frame(), palette))
   var looks = List.filled(4, List<(Char, Style)>())
@@ -202,7 +202,7 @@ test "calm, uneasy, circling and blind cattle have four looks, and the help show
 }
 
 test "with 16 colors, no yellow animal stands on yellow ground" {
-  var player = Player.among_circling_cattle()
+  var player = Player.among_circling_cattle(:ansi16)
   screen = cells_of(as_shown(player.frame(), :ansi16))
   expect player.app.drive.herd.cattle.any(animal => animal.mood() is :uneasy)
   for animal in player.app.drive.herd.cattle {
