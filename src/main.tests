@@ -3,7 +3,7 @@ import sockets { FakeSignals }
 import system { FakeEnv, FakeLog, FakeStdin, FakeStdout }
 import unix { FakeTerminal }
 import extra/tui
-import ./terminals { cells_of }
+import ./terminals { cells_of, is_green }
 
 with Env = FakeEnv.new(),
   Log = FakeLog.new(),
@@ -49,6 +49,7 @@ fn ground_color(term: Str, column: Int) -> tui.Color {
 test "the ground suits the terminal's colors" {
   run_as_written()
   expect ground_color("xterm", 40) == :black
+  expect is_green(ground_color("xterm-256color", 70))
 }
 
 test "Ctrl-C isn't a success" {

@@ -21,3 +21,11 @@ const hues: [Color; 8] = [:black, :red, :green, :yellow, :blue, :magenta, :cyan,
 pub fn hue(color: Color) -> Color {
   if color is :numbered(n) { hues[n % 8] } else { color }
 }
+
+// Of the 256 colors, these numbers are a cube with six levels each of red, green and blue.
+pub fn is_green(color: Color) -> Bool {
+  :numbered(n) = color else return false
+  if n is not 16..=231 { return false }
+  (red, green, blue) = ((n - 16) / 36, (n - 16) / 6 % 6, (n - 16) % 6)
+  green > max(red, blue)
+}
