@@ -1,5 +1,5 @@
 import ./animal { Kind }
-import ./terminals { as_shown, cells_of, hue }
+import ./terminals { as_shown, cells_of, hue, is_green }
 
 fn drawn(drive: Drive, columns: Int, rows: Int, palette: ColorSupport = :true_color) -> Frame {
   var frame = Frame.new((columns, rows))
@@ -203,10 +203,10 @@ test "the ring around a rider shows on a terminal with 16 colors" {
 type Second = Int where 0 <= it <= 300
 
 // Returns what a player can make out in each cell of the grass: its color, and any mark on it.
-fn Ground.grass_as_seen(self, palette: ColorSupport) -> List<List<(Color, Char)>> {
+fn Ground.grass_as_seen(self) -> List<List<(Color, Char)>> {
   var frame = Frame.new((@columns, @rows))
   @draw_grass(edit frame)
-  as_shown(frame, palette).runs().map(row => {
+  as_shown(frame, @palette).runs().map(row => {
     var cells = row.flat_map(run => {
       Style { color, background, .. } = run.style
       is_legible = color != background or color is :usual
@@ -226,8 +226,8 @@ test "the whole edge of a ring shows, on any terminal and at any hour" (
   rows: Rows,
 ) {
   bare = Ground { columns, rows, lateness: F64(second) / 300.0, chosen_riders: [], palette }
-  without_ring = bare.grass_as_seen(palette)
-  with_ring = Ground { ..bare, chosen_riders: [rider] }.grass_as_seen(palette)
+  without_ring = bare.grass_as_seen()
+  with_ring = Ground { ..bare, chosen_riders: [rider] }.grass_as_seen()
   is_near = List.filled_by(rows, row => {
     List.filled_by(
       columns,
@@ -321,6 +321,17 @@ test "with 16 colors, no animal stands on its own hue, anywhere or at any hour" 
     expect cells.size == ground.columns * ground.rows
     for (glyph, style) in cells {
       expect glyph == '→' and hue(style.color) != hue(style.background)
+    }
+  }
+}
+
+test "with 256 colors, just the pasture is green, all day and in a ring too" {
+  for second in 0..=300 {
+    ground = ground_at(second, :ansi256)
+    for row in ground.grass_as_seen() {
+      for column, (background, _) in row {
+        expect is_green(background) == (column >= ground.fence_column())
+      }
     }
   }
 }
