@@ -44,7 +44,7 @@
   fence, it takes the place of the number until it leaves. Elsewhere the fence hides an animal
   that's just beyond it.
 - With 16 colors, no animal is drawn on ground of its own hue, bright or dark. The near paddock is
-  black there.
+  black there. With 256, the fresh pasture is green all day.
 - Cattle balk at the gate, and move clear of it once they're through.
 - Riders pass over the wings.
 - A post stops at the west edge, and 1 m from the fence and the north and south edges. So does the

@@ -75,7 +75,7 @@ adds a little. Anything over 2,000 is fine work.
 - The screen, including the tally and the scores that it shows, the keys and `--herd`. No wing or
   wing's number hides an animal, and each animal's mark is true of it. On any terminal, no two marks
   are alike, and a rider's ring shows. The help's marks are the field's. With 16 colors, no animal
-  stands on its own hue.
+  stands on its own hue, and with 256 the pasture is green.
 
 ## What's checked at run time
 The proofs don't rule out a crash. Indexes and arithmetic that aren't proved safe are checked as the

@@ -136,6 +136,12 @@ fn Ground.shade(self, cell: Cell) -> Shade {
 fn Ground.color(self, cell: Cell) -> Color {
   // With 16 colors, dry grass would round to the yellow of the uneasy cattle.
   if @palette is :ansi16 and not @is_pasture(cell) { return :black }
+
+  // With 256, fresh grass would round to gray. These are the two darkest greens.
+  if @palette is :ansi256 and @is_pasture(cell) {
+    return :numbered(if @is_in_ring(cell) { 28 } else { 22 })
+  }
+
   @shade(cell).color()
 }
 
