@@ -1,15 +1,7 @@
 # Notes
 
 ## Open questions about the spec
-- An animal responds only to what it sees, yet a separated cow tries to rejoin her calf. What if she
-  can't see it? Here she doesn't hear it or know where it is. She goes by where she last saw it.
-- What if a rider stands between a cow and her calf? Here he turns her back like any animal. She
-  keeps trying, but plans no way around him, so he can hold her off for as long as he stays. So can
-  one who only stands near her way, as beside the gate. She could instead go around him, or brave
-  him.
-- Does an animal follow every companion that it sees? Here it follows only those within 7 m that
-  aren't coming toward it.
-- May the gauchos ride through the gate? Here they stay on the near side of the fence.
+None.
 
 ## Rules that must always hold
 1. The tally is exactly the number of cattle now beyond the gate, even when some turn back.
@@ -29,10 +21,13 @@
 - An animal sees all around but for 60 degrees behind it. Fences and other cattle hide nothing.
 - It heeds riders within 11 m and cattle within 12 m. A cow knows her own calf at any distance. The
   field is 80 m by 42 m.
+- An animal follows only the companions that it sees within 7 m and that aren't coming toward it.
 - If several riders are near, the nearest that it sees decides whether it turns back. It finishes a
   turn once it has begun one.
 - Twenty of the two hundred are calves. A cow is separated if hers is over 5 m away, or behind the
   fence or a wing. She looks around when it has been out of sight for six seconds.
+- A cow who can't see her calf goes by where she last saw it.
+- A rider turns her back like any animal, and can hold her off while he stays. She keeps trying.
 - A calf drifts toward its mother when it sees her within 12 m.
 - A circling animal can't be steered, and a circling cow doesn't seek her calf until she settles.
   Till then she's drawn as circling like the rest, and not as a `!`.
@@ -46,7 +41,7 @@
 - With 16 colors, no animal is drawn on ground of its own hue, bright or dark. The near paddock is
   black there. With 256, the fresh pasture is green all day.
 - Cattle balk at the gate, and move clear of it once they're through.
-- Riders pass over the wings.
+- The gauchos stay on the near side of the fence. They pass over the wings.
 - A post stops at the west edge, and 1 m from the fence and the north and south edges. So does the
   end of a beat, along each axis by itself, and the rider rides what's drawn.
 - `w`, `a`, `s` and `d` work on the beat as it's drawn, and what's then drawn becomes its shape,
