@@ -4,6 +4,8 @@
 None.
 
 ## Rules that must always hold
+Each holds in every paddock.
+
 1. The tally is exactly the number of cattle now beyond the gate, even when some turn back.
 2. No animal is lost, and none gets past the fence except by the gate, or passes through a wing.
 3. An animal responds only to the riders and cattle within its own field of view.
@@ -16,17 +18,31 @@ None.
    his beat stay in the near paddock, and a beat reaches at most 14 m along each axis.
 9. Every cell of the near paddock that holds cattle shows one of them, with a mark that's true of
    it, unless a rider's number is there.
+10. No animal is ever in water or brush, or steps across either, and no wing touches them.
+11. An animal does just what it would if all that the thicket hides from it weren't there.
+12. In Home, the same herd and orders give the same day as they did before there were four paddocks.
+13. In Corner, Lagoon and Thicket, careful work by the keys alone can bring all two hundred through
+    for 1,800 points or more. README's opening, with `0` nudged east every 12 seconds without
+    looking, scores under 1,000 there.
 
 ## Other rules
-- An animal sees all around but for 60 degrees behind it. Fences and other cattle hide nothing.
+- The field, the fence, the riders' first posts and each numbered herd are the same in every
+  paddock. In meters east of the west edge and south of the north edge, the gateposts are at 18 and
+  24 south in Home and Lagoon, 30 and 36 in Corner, and 6 and 12 in Thicket. Lagoon has water from
+  46 to 50 east and 16 to 26 south, and Thicket has brush from 46 to 52 east and 18 to 28 south.
+  Both include their edges.
+- Cattle walk around water and brush as they follow a wing. Riders pass through.
+- An animal sees all around but for 60 degrees behind it, and not along a line that touches the
+  brush. So nobody sees a rider who's in it. Water, fences and other cattle hide nothing.
 - It heeds riders within 11 m and cattle within 12 m. A cow knows her own calf at any distance. The
   field is 80 m by 42 m.
 - An animal follows only the companions that it sees within 7 m and that aren't coming toward it.
 - If several riders are near, the nearest that it sees decides whether it turns back. It finishes a
   turn once it has begun one.
 - Twenty of the two hundred are calves. A cow is separated if hers is over 5 m away, or behind the
-  fence or a wing. She looks around when it has been out of sight for six seconds.
-- A cow who can't see her calf goes by where she last saw it.
+  fence, a wing, water or brush. She looks around when it has been out of sight for six seconds.
+- A cow who can't see her calf goes by where she last saw it. In Thicket, if it isn't there and
+  looking around doesn't find it, she looks on the other sides of the brush.
 - A rider turns her back like any animal, and can hold her off while he stays. She keeps trying.
 - A calf drifts toward its mother when it sees her within 12 m.
 - A circling animal can't be steered, and a circling cow doesn't seek her calf until she settles.
@@ -49,5 +65,15 @@ None.
   line says "The beat is at the edge of the paddock." `x` clears the beat for good.
 - Under `0`, each rider takes or refuses an order by himself. If one beat is at the edge and another
   at its longest, the status line tells of the edge.
-- A wing is straight, at most 24 m long, and stays on its own half of the near paddock.
-- The day ends as soon as all two hundred are through. The best score lasts until the program ends.
+- A wing is straight and at most 24 m long, stays in the near paddock, and doesn't pass the middle
+  of its gate. Its tip starts 6 m west of its post and 4 m out from the gate.
+- A move that would make a wing touch water or brush brings "The wing can't cross the lagoon." or
+  "The wing can't cross the thicket." That comes after the other refusals, but before cattle in the
+  way.
+- Water and brush look unlike each other, the grass and every animal, even without color. They hide
+  no animal, rider, post or beat.
+- The day ends as soon as all two hundred are through. Each paddock has its own best score, from
+  finished days only, which lasts until the program ends.
+- The day stands still while `p` lists the paddocks. Choosing one starts a fresh day with the same
+  herd number. Starting over and a new herd keep the paddock.
+- `--paddock` with any other name than the four exits with 2, and names them.
