@@ -75,16 +75,26 @@ fn played(seed: Int, manner: Manner) -> Drive {
   drive
 }
 
+// This changes if any animal ends the day a millimeter from where it did. The fingerprints below
+// were taken when Home was the only paddock.
+fn Drive.fingerprint(self) -> Int {
+  @herd.cattle.sum(animal => (animal.id + 1) * (animal.spot.x + 3 * animal.spot.y))
+}
+
 test "steady work brings the whole herd through before dusk" {
   set_time_limit(120s)
-  drive = played(each(1, 2), :steady)
+  (seed, fingerprint) = each((1, 2_538_609_105), (2, 2_579_595_081))
+  drive = played(seed, :steady)
   expect drive.ending() == :all_through and drive.calm() >= 85 and drive.score() > 1800
+  expect drive.fingerprint() == fingerprint
 }
 
 test "the same orders at close quarters upset the herd, and score far less" {
   set_time_limit(120s)
-  drive = played(each(1, 2), :rough)
+  (seed, fingerprint) = each((1, 2_436_706_329), (2, 2_061_687_766))
+  drive = played(seed, :rough)
   expect drive.calm() < 70 and drive.score() < 1500
+  expect drive.fingerprint() == fingerprint
 }
 
 test "with no orders, dusk falls on a herd that's still on the near side" {
