@@ -1,6 +1,7 @@
 // What the player is doing with the drive. This module knows nothing about the screen or the keys.
 import ./drive { Drive, Gaucho }
 import ./fences { Refusal, Wing }
+import ./paddock { Paddock }
 
 const fast_ticks = 4
 
@@ -23,15 +24,17 @@ pub type App {
 // The number is kept short, so that it's easy to pass to a friend.
 pub fn random_herd() -> u32 { u32(Random.below(10_000)) }
 
-pub fn App.new(herd_number: u32) -> App {
-  App { herd_number, drive: Drive.new(herd_number), dialog: :help }
+pub fn App.new(herd_number: u32, paddock: Paddock = :home) -> App {
+  App { herd_number, drive: Drive.new(herd_number, paddock), dialog: :help }
 }
+
+pub fn App.paddock(self) -> Paddock { @drive.fences.paddock }
 
 pub fn App.start_over(edit self, herd_number: u32) {
   claim @earlier_best == (old self).best_score()
   claim @best_score() >= (old self).best_score()
 
-  self = App { herd_number, drive: Drive.new(herd_number), earlier_best: @best_score() }
+  self = App { herd_number, drive: Drive.new(herd_number, @paddock()), earlier_best: @best_score() }
 }
 
 // Only a drive that was finished counts.

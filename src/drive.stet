@@ -3,6 +3,7 @@ import random { Rng }
 import ./fences { Fences, Wing, can_reach }
 import ./field { Vector, at, fence_x, ticks_per_second }
 import ./herd { Herd, head_count, is_fair_step, moved_by_sight }
+import ./paddock { Paddock }
 import ./rider { Rider }
 import ./score { Percent }
 
@@ -22,7 +23,7 @@ type Ticks = Int where 0 <= it <= day_ticks
 
 pub type Drive {
   pub readonly herd: Herd,
-  pub readonly fences: Fences = Fences.new(),
+  pub readonly fences: Fences,
   pub readonly ticks_left: Ticks = day_ticks,
   pub riders: [Rider; 3],  // in the order of `Gaucho`
   strain: F64 = 0.0,       // every animal's stress, added up over every tick
@@ -31,11 +32,13 @@ pub type Drive {
   // No animal is ever lost.
   claim @herd.cattle.size == 200
 
-pub fn Drive.new(seed: Int) -> Drive {
+pub fn Drive.new(seed: Int, paddock: Paddock = :home) -> Drive {
+  claim result.fences.paddock == paddock
+
   var rng = random.new(seed)
   herd = Herd.new(edit rng)
   riders = [Rider.new(at(3.0, 7.0)), Rider.new(at(3.0, 21.0)), Rider.new(at(3.0, 35.0))]
-  Drive { herd, riders, rng }
+  Drive { herd, fences: Fences.new(paddock), riders, rng }
 }
 
 pub fn Drive.ending(self) -> Ending? {
@@ -88,6 +91,7 @@ fn after_stride(take rider: Rider) -> Rider {
 pub fn Drive.move_wing(edit self, wing: Wing, east: i8, south: i8) {
   // Nothing but the wing moves, and a refusal changes nothing.
   claim identical(self, Drive { ..old self, fences: @fences })
+  claim @fences.paddock == (old @fences).paddock
   claim every other: Wing {
     other == wing or @fences.tip(other) == (old @fences).tip(other)
   }
@@ -98,7 +102,7 @@ pub fn Drive.move_wing(edit self, wing: Wing, east: i8, south: i8) {
   spec goal = (old @fences).tip(wing).moved(Vector { x: F64(east), y: F64(south) })
   claim if succeeds { @fences.tip(wing) == goal }
   claim succeeds
-    == (can_reach(wing, goal)
+    == (can_reach(@fences.paddock, wing, goal)
       and every animal in @herd.cattle { (old @fences).swings_clear_of(wing, goal, animal.spot) })
 
   tip = @fences.tip(wing).moved(Vector { x: F64(east), y: F64(south) })

@@ -1,4 +1,4 @@
-import ./field { Spot, direction, gate, meter }
+import ./field { Spot, direction, meter }
 
 // A player who fans the riders out behind the herd, each on a beat across the line to the gate, and
 // `gap` meters from the hindmost animal before him.
@@ -6,7 +6,7 @@ fn Drive.give_orders(edit self, gap: F64) {
   waiting = @herd.cattle.map(animal => animal.spot).filter(spot => not spot.is_beyond_gate())
   middle = field.middle_of(waiting) else return
   for index, angle in [0.9, 0.0, -0.9] {
-    back = gate.direction_to(middle).rotate(direction(angle))
+    back = @fences.paddock.gate().direction_to(middle).rotate(direction(angle))
     hindmost = waiting.max_by(spot => middle.offset_to(spot).dot(back)) else return
     station = middle.moved(back * (middle.offset_to(hindmost).dot(back) + gap))
     across = back.perpendicular() * 4.0
@@ -20,6 +20,7 @@ fn Drive.give_orders(edit self, gap: F64) {
 
 // Once the funnel is empty, the wings only trap the strays behind them.
 fn Drive.roll_up_idle_wings(edit self) {
+  gate = @fences.paddock.gate()
   if @herd.cattle.any(
     animal => not animal.spot.is_beyond_gate() and @fences.allow(animal.spot, gate)
   ) {
@@ -27,7 +28,7 @@ fn Drive.roll_up_idle_wings(edit self) {
   }
 
   for wing in Wing.all {
-    (east, south) = meters_between(@fences.tip(wing), wing.gatepost())
+    (east, south) = meters_between(@fences.tip(wing), @fences.gatepost(wing))
     @move_wing(wing, east, south)
   }
 }

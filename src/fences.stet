@@ -1,6 +1,7 @@
 // What stands in an animal's way: the fence, and a movable wing on each gatepost.
-import ./field { Spot, fence_x, gate, gate_north, gate_south, meter }
+import ./field { Spot, fence_x, meter }
 import ./geometry { is_in_triangle, segments_meet }
+import ./paddock { Paddock }
 
 const max_wing_length = 24 * meter
 
@@ -8,17 +9,15 @@ pub type Wing = north | south
 
 pub type Refusal = too_long | past_fence | past_middle | cattle_in_the_way
 
-pub type Fences {
-  north_tip: Spot = Spot { x: fence_x - 6 * meter, y: gate_north - 4 * meter },
-  south_tip: Spot = Spot { x: fence_x - 6 * meter, y: gate_south + 4 * meter },
-}
-  claim can_reach(:north, @north_tip) and can_reach(:south, @south_tip)
+pub type Fences { pub readonly paddock: Paddock, north_tip: Spot, south_tip: Spot }
+  claim can_reach(@paddock, :north, @north_tip) and can_reach(@paddock, :south, @south_tip)
 
-// A wing is at most 24 m long, and stays on its own half of the near paddock.
-pub spec fn can_reach(wing: Wing, tip: Spot) -> Bool {
+// A wing is at most 24 m long, stays in the near paddock and doesn't pass the middle of the gate.
+pub spec fn can_reach(paddock: Paddock, wing: Wing, tip: Spot) -> Bool {
+  (north, south) = (paddock.gate_north, paddock.gate_south)
   (along, is_on_own_half) = match wing {
-    :north => (tip.y - gate_north, 2 * tip.y <= field.height)
-    :south => (tip.y - gate_south, 2 * tip.y >= field.height)
+    :north => (tip.y - north, 2 * tip.y <= north + south)
+    :south => (tip.y - south, 2 * tip.y >= north + south)
   }
 
   out = fence_x - tip.x
@@ -27,20 +26,26 @@ pub spec fn can_reach(wing: Wing, tip: Spot) -> Bool {
 
 // Whether the wing can be carried to `tip` without being swung over an animal, or put down on one.
 pub spec fn Fences.swings_clear_of(self, wing: Wing, tip: Spot, animal: Spot) -> Bool {
-  not is_in_triangle(animal, wing.gatepost(), @tip(wing), tip)
+  not is_in_triangle(animal, @gatepost(wing), @tip(wing), tip)
 }
 
-pub fn Wing.gatepost(self) -> Spot {
-  Spot {
-    x: fence_x,
-    y: match self {
-      :north => gate_north
-      :south => gate_south
-    },
+pub fn Fences.new(paddock: Paddock = :home) -> Fences {
+  Fences {
+    paddock,
+    north_tip: Spot { x: fence_x - 6 * meter, y: paddock.gate_north - 4 * meter },
+    south_tip: Spot { x: fence_x - 6 * meter, y: paddock.gate_south + 4 * meter },
   }
 }
 
-pub fn Fences.new() -> Fences { Fences {} }
+pub fn Fences.gatepost(self, wing: Wing) -> Spot {
+  Spot {
+    x: fence_x,
+    y: match wing {
+      :north => @paddock.gate_north
+      :south => @paddock.gate_south
+    },
+  }
+}
 
 pub fn Fences.tip(self, wing: Wing) -> Spot {
   match wing {
@@ -52,8 +57,9 @@ pub fn Fences.tip(self, wing: Wing) -> Spot {
 // Whether an animal can walk straight from one spot to the other.
 pub fn Fences.allow(self, from: Spot, to: Spot) -> Bool {
   crosses_fence = from.is_beyond_gate() != to.is_beyond_gate()
-  if crosses_fence and not (from.is_level_with_gate() and to.is_level_with_gate()) { return false }
-  Wing.all.all(wing => not segments_meet(from, to, wing.gatepost(), @tip(wing)))
+  is_in_gateway = @paddock.is_level_with_gate(from) and @paddock.is_level_with_gate(to)
+  if crosses_fence and not is_in_gateway { return false }
+  Wing.all.all(wing => not segments_meet(from, to, @gatepost(wing), @tip(wing)))
 }
 
 // Returns where to head for next, to reach `goal` by way of the gate and around the wings.
@@ -61,12 +67,13 @@ pub fn Fences.waypoint(self, from: Spot, goal: Spot) -> Spot {
   target = if from.is_beyond_gate() == goal.is_beyond_gate() {
     goal
   } else {
-    way_through_gate(from)
+    way_through_gate(from, @paddock)
   }
 
-  nearest_first: [Wing; 2] = if from.y < gate.y { [:north, :south] } else { [:south, :north] }
+  is_north = from.y < @paddock.gate().y
+  nearest_first: [Wing; 2] = if is_north { [:north, :south] } else { [:south, :north] }
   for wing in nearest_first {
-    (post, tip) = (wing.gatepost(), @tip(wing))
+    (post, tip) = (@gatepost(wing), @tip(wing))
     if segments_meet(from, target, post, tip) { return tip.moved(post.direction_to(tip) * 1.5) }
   }
 
@@ -74,26 +81,27 @@ pub fn Fences.waypoint(self, from: Spot, goal: Spot) -> Spot {
 }
 
 // First line up with the gate, and then go straight through it.
-fn way_through_gate(from: Spot) -> Spot {
+fn way_through_gate(from: Spot, paddock: Paddock) -> Spot {
   own_side = if from.is_beyond_gate() { meter } else { -meter }
-  is_lined_up = from.is_level_with_gate() and (from.x - fence_x).abs() < 3 * meter
-  Spot { x: if is_lined_up { fence_x - own_side } else { fence_x + own_side }, y: gate.y }
+  is_lined_up = paddock.is_level_with_gate(from) and (from.x - fence_x).abs() < 3 * meter
+  Spot { x: if is_lined_up { fence_x - own_side } else { fence_x + own_side }, y: paddock.gate().y }
 }
 
 // Carries a wing's free end to `tip`, or fails with a Refusal.
 pub fn Fences.move_tip(edit self, wing: Wing, tip: Spot, cattle: [Spot]) {
   claim if fails { self == old self } else { @tip(wing) == tip }
   claim every other: Wing { other == wing or @tip(other) == (old self).tip(other) }
+  claim @paddock == old @paddock
 
   // A wing is never swung over an animal, and no move is refused without cause.
   claim succeeds
-    == (can_reach(wing, tip)
+    == (can_reach(@paddock, wing, tip)
       and every spot in cattle { (old self).swings_clear_of(wing, tip, spot) })
 
-  post = wing.gatepost()
+  post = @gatepost(wing)
   is_past_middle = match wing {
-    :north => tip.y > gate.y
-    :south => tip.y < gate.y
+    :north => tip.y > @paddock.gate().y
+    :south => tip.y < @paddock.gate().y
   }
 
   if tip.x > fence_x { fail Refusal.past_fence }

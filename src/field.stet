@@ -9,8 +9,6 @@ pub const meter = 1000
 pub const width = 80 * meter
 pub const height = 42 * meter
 pub const fence_x = 58 * meter
-pub const gate_north = 18 * meter
-pub const gate_south = 24 * meter
 
 // Everything in the field moves once in each tick.
 pub const ticks_per_second = 10
@@ -20,8 +18,6 @@ pub type Vector = Vec2<F64>
 pub type X = Int where 0 <= it < width
 pub type Y = Int where 0 <= it < height
 pub data Spot { x: X, y: Y }
-
-pub const gate = Spot { x: fence_x, y: (gate_north + gate_south) / 2 }
 
 // Returns the spot this many meters from the northwest corner, or the nearest that's in the field.
 pub fn at(x: F64, y: F64) -> Spot { Spot { x: 0, y: 0 }.moved(Vector { x, y }) }
@@ -35,8 +31,6 @@ pub fn middle_of(spots: [Spot]) -> Spot? {
 }
 
 pub fn Spot.is_beyond_gate(self) -> Bool { @x >= fence_x }
-
-pub fn Spot.is_level_with_gate(self) -> Bool { gate_north < @y < gate_south }
 
 pub fn Spot.offset_to(self, other: Spot) -> Vector {
   Vector { x: F64(other.x - @x), y: F64(other.y - @y) } / F64(meter)

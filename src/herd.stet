@@ -3,7 +3,7 @@ import math { tau }
 import random { Rng }
 import ./animal { Animal, CalfMemory }
 import ./fences { Fences, Wing }
-import ./field { Spot, at, direction, fence_x, gate_north, gate_south }
+import ./field { Spot, at, direction, fence_x }
 import ./geometry { segments_meet }
 import ./instinct
 
@@ -100,9 +100,10 @@ pub spec fn moved_by_sight(
 pub spec fn is_fair_step(before: Animal, after: Animal, fences: Fences) -> Bool {
   (from, to) = (before.spot, after.spot)
   kept_its_side = (from.x < fence_x) == (to.x < fence_x)
-  is_in_gateway = gate_north < from.y < gate_south and gate_north < to.y < gate_south
+  (north, south) = (fences.paddock.gate_north, fences.paddock.gate_south)
+  is_in_gateway = north < from.y < south and north < to.y < south
   missed_wings = every wing: Wing {
-    not segments_meet(from, to, wing.gatepost(), fences.tip(wing))
+    not segments_meet(from, to, fences.gatepost(wing), fences.tip(wing))
   }
 
   after.is_still(before) and (kept_its_side or is_in_gateway) and (from == to or missed_wings)

@@ -1,4 +1,5 @@
 import ./animal { Mood }
+import ./paddock { Paddock }
 
 test "a new herd is two hundred head, all on the near side" (seed: Int) {
   var rng = random.new(seed)
@@ -15,6 +16,19 @@ test "the tally rises when an animal goes through, and falls when it comes back"
 
   herd.cattle[0].heading = direction(tau / 2.0)
   herd.tick([], Fences.new(), edit rng)
+  expect herd.tally() == 0
+}
+
+test "in Corner the fence stops an animal at 21 south, and one that passes at 33 is counted" {
+  var rng = random.new(1)
+  (y, tally) = each((21.0, 0), (33.0, 1))
+  going = Animal { id: 0, spot: at(57.95, y), heading: direction(0.0), speed: 1.0 }
+  var herd = Herd { cattle: [going] }
+  herd.tick([], Fences.new(:corner), edit rng)
+  expect herd.tally() == tally
+
+  herd.cattle[0].heading = direction(tau / 2.0)
+  herd.tick([], Fences.new(:corner), edit rng)
   expect herd.tally() == 0
 }
 
@@ -94,6 +108,12 @@ test "a cow finds her calf anywhere, even back through the gate and around a win
   ]
   (cow, calf) = (each(spots), each(spots))
   expect is_reunited_within(120, separated_pair(cow, calf, each(0.0, 2.0, 4.0)), fences)
+}
+
+test "a cow finds her calf by way of the gate, wherever that is" {
+  fences = Fences.new(each(Paddock.all))
+  spots = [at(30.0, 21.0), at(56.0, 1.0), at(56.0, 41.0), at(60.0, 21.0), at(75.0, 4.0)]
+  expect is_reunited_within(120, separated_pair(each(spots), each(spots), 2.0), fences)
 }
 
 // Returns a whole herd, whose cows or else whose calves have been set down along the far pasture.

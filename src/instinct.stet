@@ -119,7 +119,7 @@ fn urge(animal: Animal, sight: Sight, fences: Fences, whim: F64) -> Vector {
   yield_to_riders(animal, sight)
     + companionship(animal, sight, fences)
     + keep_apart(animal, sight)
-    + mind_the_gate(animal.spot)
+    + mind_the_gate(animal.spot, fences.paddock.gate())
     + graze(animal, whim)
 }
 
@@ -253,8 +253,8 @@ fn keep_apart(animal: Animal, sight: Sight) -> Vector {
 
 // Cattle balk at a narrow gap, so it takes a rider or a leader to get them into it. Once they're
 // through, the fresh grass draws them on, which leaves room for the rest.
-fn mind_the_gate(spot: Spot) -> Vector {
-  if not spot.is_within(8 * meter, field.gate) { return Vector.zero() }
+fn mind_the_gate(spot: Spot, gate: Spot) -> Vector {
+  if not spot.is_within(8 * meter, gate) { return Vector.zero() }
   Vector { x: if spot.is_beyond_gate() { 0.4 } else { -0.15 }, y: 0.0 }
 }
 

@@ -1,5 +1,6 @@
 import ./animal { Kind }
 import ./field { at }
+import ./paddock { Paddock }
 
 const east = Vector { x: 1.0, y: 0.0 }
 
@@ -11,9 +12,18 @@ fn beside(animal: Animal, meters: F64, degrees: Int) -> Spot {
 }
 
 // Lets one animal move, while all else stands still.
-fn after_ticks(ticks: Int, start: Animal, riders: [Spot], cattle: [Animal]) -> Animal {
+fn after_ticks(
+  ticks: Int,
+  start: Animal,
+  riders: [Spot],
+  cattle: [Animal],
+  paddock: Paddock = :home,
+) -> Animal {
   var animal = start
-  for _ in 0..ticks { animal = next(animal, riders, cattle, Fences.new(), 0.0) }
+  for _ in 0..ticks {
+    animal = next(animal, riders, cattle, Fences.new(paddock), 0.0)
+  }
+
   animal
 }
 
@@ -155,8 +165,14 @@ test "a calf goes to its own mother, and to no other cow" {
   expect after_ticks(100, calf, [], [neighbor, stranger]).spot.distance_to(stranger.spot) > 5.5
 }
 
+table middle_of_gate(paddock: Paddock) -> F64 {
+  :home   => 21.0
+  :corner => 33.0
+}
+
 test "an animal that's through the gate moves on, and leaves it clear" {
-  expect after_ticks(150, cow_at(58.5, 21.0), [], []).spot.x > 63_000
+  paddock = each(Paddock.all)
+  expect after_ticks(150, cow_at(58.5, middle_of_gate(paddock)), [], [], paddock).spot.x > 63_000
 }
 
 test "a rider who comes along the boundary gets a stray out of a corner" {
@@ -189,9 +205,10 @@ test "the nearest rider that an animal sees decides whether it turns back" {
 }
 
 test "an animal balks at the gate, unless a rider sends it through" {
-  cow = cow_at(57.0, 21.0)
-  expect after_ticks(200, cow, [], []).spot.x <= cow.spot.x
-  expect after_ticks(30, cow, [beside(cow, 6.0, 130)], []).spot.is_beyond_gate()
+  paddock = each(Paddock.all)
+  cow = cow_at(57.0, middle_of_gate(paddock))
+  expect after_ticks(200, cow, [], [], paddock).spot.x <= cow.spot.x
+  expect after_ticks(30, cow, [beside(cow, 6.0, 130)], [], paddock).spot.is_beyond_gate()
 }
 
 test "the pressure of two riders adds up" {

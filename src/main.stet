@@ -5,14 +5,16 @@ import screen_io { ScreenIo }
 import terminal
 import extra/term_ui as ui
 import ./app { App, random_herd }
+import ./paddock { Paddock }
 import ./view
 
 // Ease two hundred cattle through one gate before dusk.
 data Options {
-  herd: u32?,  // play herd number N, and not a random one
+  herd: u32?,                // play herd number N, and not a random one
+  paddock: Paddock = :home,  // where to play
 }
 
-Options is cli.Cli { herd as "--herd N" }
+Options is cli.Cli { herd as "--herd N", paddock as "--paddock NAME" }
 
 // How long the program has to finish after a signal such as SIGTERM.
 const time_to_stop = 5s
@@ -37,7 +39,7 @@ fn run_on_screen(edit app: App) -> ui.Ending {
 
 fn main() -> u8 {
   options = cli.read<Options>("pampas") catch e { return cli.report(e) }
-  var app = App.new(options.herd else random_herd())
+  var app = App.new(options.herd else random_herd(), options.paddock)
   ending = run_on_screen(edit app) catch e {
     return io.report(1, "pampas: can't use the terminal: {e}")
   }

@@ -22,8 +22,8 @@ test "q quits, and the terminal is put back" {
 }
 
 // Returns all that's drawn if the player closes the help, pauses and quits.
-fn first_look(herd: Str) -> List<u8> {
-  Env.arguments = ["--herd", herd]
+fn first_look(herd: Str, options: List<Text> = []) -> List<u8> {
+  Env.arguments = options + ["--herd", herd]
   Stdout.out.clear()
   Stdin.after(1s, "\r ")
   Stdin.after(2s, "qy")
@@ -35,6 +35,13 @@ test "--herd gives the same herd every time, and another number gives another" {
   run_as_written()
   first = first_look("6")
   expect first_look("6") == first and first_look("7") != first
+}
+
+test "--paddock chooses the paddock, which is Home by default" {
+  run_as_written()
+  usual = first_look("3")
+  expect first_look("3", ["--paddock", "home"]) == usual
+  expect first_look("3", ["--paddock", "corner"]) != usual
 }
 
 // Returns the color of the ground in this column of the field's top row, when TERM is `term`.

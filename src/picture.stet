@@ -180,7 +180,7 @@ fn line(from: Cell, to: Cell) -> List<Cell> {
 }
 
 fn Ground.wing_cells(self, wing: Wing) -> List<Cell> {
-  line(@cell_of(@fences.tip(wing)), @cell_of(wing.gatepost()))
+  line(@cell_of(@fences.tip(wing)), @cell_of(@fences.gatepost(wing)))
 }
 
 fn Ground.is_wing_tip(self, cell: Cell) -> Bool {
@@ -212,8 +212,8 @@ fn Ground.draw_grass(self, edit frame: Frame) {
 
 // This leaves a wing's tip alone, where there's already its number or an animal.
 fn Ground.draw_fence(self, edit frame: Frame) {
-  north = @cell_of(Spot { x: fence_x, y: field.gate_north - 1 }).row
-  south = @cell_of(Wing.south.gatepost()).row
+  north = @cell_of(Spot { x: fence_x, y: @fences.paddock.gate_north - 1 }).row
+  south = @cell_of(@fences.gatepost(:south)).row
   for row in 0..@rows {
     cell = Cell { column: @fence_column(), row }
     if north < row < south or @is_wing_tip(cell) { continue }
@@ -224,7 +224,8 @@ fn Ground.draw_fence(self, edit frame: Frame) {
 
 fn Ground.draw_wing(self, edit frame: Frame, wing: Wing) {
   tip = @fences.tip(wing)
-  rail = ["─", "\u{2572}", "│", "\u{2571}"][compass_point(tip.offset_to(wing.gatepost()), 8) % 4]
+  rail =
+    ["─", "\u{2572}", "│", "\u{2571}"][compass_point(tip.offset_to(@fences.gatepost(wing)), 8) % 4]
   for cell in @wing_cells(wing) { @mark(edit frame, cell, rail, timber) }
 }
 

@@ -1,4 +1,5 @@
 import ./animal { Kind }
+import ./paddock { Paddock }
 import ./terminals { as_shown, cells_of, hue, is_green }
 
 fn drawn(drive: Drive, columns: Int, rows: Int, palette: ColorSupport = :true_color) -> Frame {
@@ -8,10 +9,12 @@ fn drawn(drive: Drive, columns: Int, rows: Int, palette: ColorSupport = :true_co
 }
 
 test "the fence has one gap, and the riders, wings and cattle are all in the picture" {
-  text = drawn(Drive.new(1), 80, 21).text()
+  (paddock, expected) =
+    each((Paddock.home, "#########   #########"), (Paddock.corner, "###############   ###"))
+  text = drawn(Drive.new(1, paddock), 80, 21).text()
   fence =
     text.lines().map(line => if line.char_list().get(58) is some('╫' | '█') { "#" } else { " " })
-  expect fence.join("") == "#########   #########"
+  expect fence.join("") == expected
   expect ["1", "2", "3", "4", "5"].all(key => text.count(key) == 1)
   expect text.char_list().count(glyph => "→↘↓↙←↖↑↗>v<^".char_list().has(glyph)) > 180
 }

@@ -1,6 +1,7 @@
 // A Session runs the view with no terminal.
 import ./drive { Gaucho }
 import ./field { Spot, at }
+import ./paddock { Paddock }
 import ./terminals { as_shown, cells_of, hue }
 
 const up = "\x1b[A"
@@ -10,14 +11,14 @@ const left = "\x1b[D"
 
 type Player { app: App, session: ui.Session, palette: ColorSupport = :true_color }
 
-fn Player.new() -> Player {
-  var player = Player.at_start((80, 24))
+fn Player.new(paddock: Paddock = :home) -> Player {
+  var player = Player.at_start((80, 24), paddock)
   _ = player.press("\r")
   player
 }
 
-fn Player.at_start(size: (Int, Int)) -> Player {
-  Player { app: App.new(1), session: ui.Session.new(size) }
+fn Player.at_start(size: (Int, Int), paddock: Paddock = :home) -> Player {
+  Player { app: App.new(1, paddock), session: ui.Session.new(size) }
 }
 
 // Returns the text on the screen after these keys.
@@ -133,6 +134,15 @@ test "the arrows can roll a wing right up to its gatepost" {
   var player = Player.new()
   _ = player.press("4{down.repeat(2)}{right.repeat(3)}")
   expect player.app.drive.fences.tip(:north) == at(58.0, 18.0)
+}
+
+test "in Corner the wings start from its gateposts, and stop at the middle of its gate" {
+  var player = Player.new(:corner)
+  fences = player.app.drive.fences
+  expect (fences.tip(:north), fences.tip(:south)) == (at(52.0, 26.0), at(52.0, 40.0))
+  expect not player.press(" 5{up.repeat(3)}").contains("The wing can't")
+  expect player.press(up).contains("The wing can't pass the middle of the gate.")
+  expect player.app.drive.fences.tip(:south) == at(52.0, 34.0)
 }
 
 test "space stops the day, and f hurries it" {
