@@ -60,7 +60,7 @@ pub fn Animal.bearing_of(self, spot: Spot) -> Bearing {
 
 pub fn Animal.can_see(self, spot: Spot) -> Bool { @bearing_of(spot) is not :blind_spot }
 
-// Whether this is a cow who believes that her calf is far off, or behind the fence or a wing.
+// Whether this is a cow who believes that her calf is far off, or that something is in the way.
 pub fn Animal.misses_calf(self, fences: Fences) -> Bool {
   :cow(calf) = @kind else return false
   not (@spot.is_within(calf_range, calf.last_seen) and fences.allow(@spot, calf.last_seen))

@@ -61,3 +61,8 @@ test "a cow misses a calf that's over 5 m away, or behind the fence or a wing" {
   )
   expect cow_with_calf(cow, calf).misses_calf(Fences.new()) == is_missed
 }
+
+test "a cow misses a calf that's just across the water" {
+  cow = cow_with_calf(at(45.6, 21.0), at(50.4, 21.0))
+  expect cow.misses_calf(Fences.new(:lagoon)) and not cow.misses_calf(Fences.new(:home))
+}

@@ -101,5 +101,6 @@ table explain(refusal: Refusal) -> Str {
   :too_long          => "The wing won't reach any further."
   :past_fence        => "The wing stays on this side of the fence."
   :past_middle       => "The wing can't pass the middle of the gate."
+  :across(:water)    => "The wing can't cross the lagoon."
   :cattle_in_the_way => "There are cattle in the way."
 }

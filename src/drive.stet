@@ -1,6 +1,6 @@
 // One afternoon's work, from the first step until dusk or the last animal.
 import random { Rng }
-import ./fences { Fences, Wing, can_reach }
+import ./fences { Fences, Wing, can_reach, stays_clear }
 import ./field { Vector, at, fence_x, ticks_per_second }
 import ./herd { Herd, head_count, is_fair_step, moved_by_sight }
 import ./paddock { Paddock }
@@ -31,6 +31,9 @@ pub type Drive {
 }
   // No animal is ever lost.
   claim @herd.cattle.size == 200
+
+  // Nor is one ever in water or brush.
+  claim every animal in @herd.cattle { @fences.paddock.is_open_ground(animal.spot) }
 
 pub fn Drive.new(seed: Int, paddock: Paddock = :home) -> Drive {
   claim result.fences.paddock == paddock
@@ -98,11 +101,13 @@ pub fn Drive.move_wing(edit self, wing: Wing, east: i8, south: i8) {
 
   claim if fails { @fences == old @fences }
 
-  // The wing goes where it was sent, unless that's out of its reach or over one of the herd.
+  // The wing goes where it was sent, unless that's out of its reach, across water or brush, or
+  // over one of the herd.
   spec goal = (old @fences).tip(wing).moved(Vector { x: F64(east), y: F64(south) })
   claim if succeeds { @fences.tip(wing) == goal }
   claim succeeds
     == (can_reach(@fences.paddock, wing, goal)
+      and stays_clear(@fences.paddock, wing, goal)
       and every animal in @herd.cattle { (old @fences).swings_clear_of(wing, goal, animal.spot) })
 
   tip = @fences.tip(wing).moved(Vector { x: F64(east), y: F64(south) })

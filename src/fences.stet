@@ -1,16 +1,22 @@
-// What stands in an animal's way: the fence, and a movable wing on each gatepost.
+// What stands in an animal's way: the fence, a movable wing on each gatepost, and any water or
+// brush.
 import ./field { Spot, fence_x, meter }
-import ./geometry { is_in_triangle, segments_meet }
-import ./paddock { Paddock }
+import ./geometry { Corner, Rectangle, is_in_triangle, segments_meet }
+import ./paddock { Obstacle, Paddock }
 
 const max_wing_length = 24 * meter
 
+// A cow aims this many meters clear of a corner of water or brush. It's little, since a wing may
+// pass close by.
+const corner_room = 0.1
+
 pub type Wing = north | south
 
-pub type Refusal = too_long | past_fence | past_middle | cattle_in_the_way
+pub type Refusal = too_long | past_fence | past_middle | across(Obstacle) | cattle_in_the_way
 
 pub type Fences { pub readonly paddock: Paddock, north_tip: Spot, south_tip: Spot }
   claim can_reach(@paddock, :north, @north_tip) and can_reach(@paddock, :south, @south_tip)
+  claim stays_clear(@paddock, :north, @north_tip) and stays_clear(@paddock, :south, @south_tip)
 
 // A wing is at most 24 m long, stays in the near paddock and doesn't pass the middle of the gate.
 pub spec fn can_reach(paddock: Paddock, wing: Wing, tip: Spot) -> Bool {
@@ -22,6 +28,16 @@ pub spec fn can_reach(paddock: Paddock, wing: Wing, tip: Spot) -> Bool {
 
   out = fence_x - tip.x
   is_on_own_half and out >= 0 and out * out + along * along <= 24_000 * 24_000
+}
+
+// No part of the wing touches water or brush.
+pub spec fn stays_clear(paddock: Paddock, wing: Wing, tip: Spot) -> Bool {
+  post = Spot {
+    x: fence_x,
+    y: if wing is :north { paddock.gate_north } else { paddock.gate_south },
+  }
+
+  paddock.obstacle_between(post, tip) is none
 }
 
 // Whether the wing can be carried to `tip` without being swung over an animal, or put down on one.
@@ -59,10 +75,12 @@ pub fn Fences.allow(self, from: Spot, to: Spot) -> Bool {
   crosses_fence = from.is_beyond_gate() != to.is_beyond_gate()
   is_in_gateway = @paddock.is_level_with_gate(from) and @paddock.is_level_with_gate(to)
   if crosses_fence and not is_in_gateway { return false }
+  if @paddock.obstacle_between(from, to) is not none { return false }
   Wing.all.all(wing => not segments_meet(from, to, @gatepost(wing), @tip(wing)))
 }
 
-// Returns where to head for next, to reach `goal` by way of the gate and around the wings.
+// Returns where to head for next, to reach `goal` by way of the gate and around what's in
+// the way.
 pub fn Fences.waypoint(self, from: Spot, goal: Spot) -> Spot {
   target = if from.is_beyond_gate() == goal.is_beyond_gate() {
     goal
@@ -70,14 +88,46 @@ pub fn Fences.waypoint(self, from: Spot, goal: Spot) -> Spot {
     way_through_gate(from, @paddock)
   }
 
+  if @paddock.obstacle is some(obstacle) and @way_around(obstacle.area, from, target) is some(way) {
+    return way
+  }
+
   is_north = from.y < @paddock.gate().y
   nearest_first: [Wing; 2] = if is_north { [:north, :south] } else { [:south, :north] }
   for wing in nearest_first {
-    (post, tip) = (@gatepost(wing), @tip(wing))
-    if segments_meet(from, target, post, tip) { return tip.moved(post.direction_to(tip) * 1.5) }
+    if segments_meet(from, target, @gatepost(wing), @tip(wing)) { return @past_tip(wing) }
   }
 
   target
+}
+
+fn Fences.past_tip(self, wing: Wing) -> Spot {
+  @tip(wing).moved(@gatepost(wing).direction_to(@tip(wing)) * 1.5)
+}
+
+// Returns the end of the first leg of the shortest way to `target`, if there's a way. The wings and
+// the area are planned for together, since the way around one may lead into another.
+fn Fences.way_around(self, area: Rectangle, from: Spot, target: Spot) -> Spot? {
+  if @allow(from, target) { return target }
+
+  // This works back from the target, and takes the turning point that's nearest to it each time.
+  turns = Corner.all.map(corner => area.outside(corner, corner_room))
+    + Wing.all.map(wing => @past_tip(wing))
+  var open = turns.map(spot => (spot, @leg(spot, target)))
+  var way: Spot? = none, shortest = F64.infinity()
+  while open.find_min_by(turn => turn.1) is some(nearest) {
+    (spot, rest) = open.swap_remove(nearest)
+    length = @leg(from, spot) + rest
+    if length < shortest { (way, shortest) = (spot, length) }
+    for edit turn in open { turn.1 = min(turn.1, @leg(turn.0, spot) + rest) }
+  }
+
+  way
+}
+
+// Returns the length of a straight walk, which is endless if something is in the way.
+fn Fences.leg(self, from: Spot, to: Spot) -> F64 {
+  if @allow(from, to) { from.distance_to(to) } else { F64.infinity() }
 }
 
 // First line up with the gate, and then go straight through it.
@@ -96,6 +146,7 @@ pub fn Fences.move_tip(edit self, wing: Wing, tip: Spot, cattle: [Spot]) {
   // A wing is never swung over an animal, and no move is refused without cause.
   claim succeeds
     == (can_reach(@paddock, wing, tip)
+      and stays_clear(@paddock, wing, tip)
       and every spot in cattle { (old self).swings_clear_of(wing, tip, spot) })
 
   post = @gatepost(wing)
@@ -107,6 +158,7 @@ pub fn Fences.move_tip(edit self, wing: Wing, tip: Spot, cattle: [Spot]) {
   if tip.x > fence_x { fail Refusal.past_fence }
   if is_past_middle { fail Refusal.past_middle }
   if not tip.is_within(max_wing_length, post) { fail Refusal.too_long }
+  if @paddock.obstacle_between(post, tip) is some(obstacle) { fail Refusal.across(obstacle) }
   if cattle.any(spot => is_in_triangle(spot, post, @tip(wing), tip)) {
     fail Refusal.cattle_in_the_way
   }

@@ -42,3 +42,20 @@ test "the two wings can shut the gate" {
   y = each(19.0, 21.0, 23.0)
   expect not fences.allow(at(58.1, y), at(57.9, y))
 }
+
+test "water stops a step onto its edge or across its corner, but not one beside it" {
+  fences = Fences.new(:lagoon)
+  expect not fences.allow(at(45.9, 21.0), at(46.0, 21.0))
+  expect not fences.allow(at(48.0, 26.1), at(48.0, 26.0))
+  expect not fences.allow(at(49.9, 15.9), at(50.1, 16.1))
+  expect fences.allow(at(45.999, 10.0), at(45.999, 30.0))
+  expect fences.allow(at(49.9, 15.899), at(50.1, 16.099))
+}
+
+test "a wing is refused for the water after its other limits, but before cattle in the way" {
+  var fences = Fences.new(:lagoon)
+  expect fences.move_tip(:north, at(30.0, 18.0), []) fails :too_long
+  expect fences.move_tip(:north, at(48.0, 22.0), []) fails :past_middle
+  expect fences.move_tip(:north, at(48.0, 18.0), [at(53.0, 17.0)]) fails :across(:water)
+  expect fences.move_tip(:north, at(52.0, 18.0), [at(53.0, 17.0)]) fails :cattle_in_the_way
+}

@@ -32,7 +32,7 @@ fn turn(edit animal: Animal, toward: Vector, haste: F64) {
 }
 
 // Returns the direction nearest to `wanted` that has no fence just ahead. This is what makes cattle
-// follow a wing to the gate.
+// follow a wing to the gate, and walk around water and brush.
 fn open_way(animal: Animal, wanted: Vector, fences: Fences) -> Vector {
   easier_side = if wanted.cross(animal.heading) < 0.0 { -1.0 } else { 1.0 }
   for degrees in 0..=180 by 20 {

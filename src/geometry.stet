@@ -1,5 +1,5 @@
-// Exact tests on lines and triangles.
-import ./field { Spot }
+// Exact tests on lines, triangles and rectangles.
+import ./field { Spot, Vector, X, Y }
 
 // This is positive on one side of the line from a to b, negative on the other, and 0 on it.
 fn side(a: Spot, b: Spot, spot: Spot) -> Int {
@@ -108,4 +108,37 @@ proof fn an_average_is_in_range(mean: Int, a: Int, b: Int, c: Int, u: Int, v: In
 
   claim mean >= a or mean >= b or mean >= c
   claim mean <= a or mean <= b or mean <= c
+}
+
+// Its sides run with the field's, and are part of it.
+pub data Rectangle { west: X, east: X, north: Y, south: Y } where west < east and north < south
+
+// These go clockwise.
+pub table Corner | east: F64 | south: F64 {
+  northwest      | -1.0      | -1.0
+  northeast      | 1.0       | -1.0
+  southeast      | 1.0       | 1.0
+  southwest      | -1.0      | 1.0
+}
+
+// Returns the spot that's this many meters out from a corner, along each axis.
+pub fn Rectangle.outside(self, corner: Corner, meters: F64) -> Spot {
+  spot = Spot {
+    x: if corner.east > 0.0 { @east } else { @west },
+    y: if corner.south > 0.0 { @south } else { @north },
+  }
+
+  spot.moved(Vector { x: corner.east, y: corner.south } * meters)
+}
+
+// Whether any part of the segment from a to b is inside the rectangle or on its edge.
+pub fn Rectangle.touches(self, a: Spot, b: Spot) -> Bool {
+  (northwest, northeast) = (Spot { x: @west, y: @north }, Spot { x: @east, y: @north })
+  (southwest, southeast) = (Spot { x: @west, y: @south }, Spot { x: @east, y: @south })
+
+  // If each diagonal is on one side of the line, it's the same side, since they cross.
+  ranges_overlap(a.x, b.x, @west, @east)
+    and ranges_overlap(a.y, b.y, @north, @south)
+    and not (are_on_one_side(a, b, northwest, southeast)
+      and are_on_one_side(a, b, northeast, southwest))
 }

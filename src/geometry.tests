@@ -25,3 +25,13 @@ test "segments meet, and a spot is in a triangle, just when no line parts them" 
     }
   }
 }
+
+test "a segment touches a rectangle just when no line parts them" {
+  (west, east, north, south) = (each(0, 1), each(2, 3), each(0, 1), each(2, 3))
+  corners = [west, east].flat_map(x => [north, south].map(y => Spot { x, y }))
+  for a in grid() {
+    for b in grid() {
+      expect Rectangle { west, east, north, south }.touches(a, b) == not are_apart([a, b], corners)
+    }
+  }
+}

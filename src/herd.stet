@@ -96,7 +96,7 @@ pub spec fn moved_by_sight(
 }
 
 // It's the same animal, it has changed sides only between the gateposts, and it has crossed no
-// wing.
+// wing, water or brush.
 pub spec fn is_fair_step(before: Animal, after: Animal, fences: Fences) -> Bool {
   (from, to) = (before.spot, after.spot)
   kept_its_side = (from.x < fence_x) == (to.x < fence_x)
@@ -106,5 +106,8 @@ pub spec fn is_fair_step(before: Animal, after: Animal, fences: Fences) -> Bool 
     not segments_meet(from, to, fences.gatepost(wing), fences.tip(wing))
   }
 
-  after.is_still(before) and (kept_its_side or is_in_gateway) and (from == to or missed_wings)
+  missed_obstacle = fences.paddock.obstacle_between(from, to) is none
+  after.is_still(before)
+    and (kept_its_side or is_in_gateway)
+    and (from == to or (missed_wings and missed_obstacle))
 }

@@ -87,6 +87,9 @@ fn is_reunited_within(seconds: Int, take herd: Herd, fences: Fences, riders: [Sp
   for _ in 0..seconds * 10 {
     herd.tick(riders, fences, edit rng)
     separated = herd.separated_cows(fences)
+    expect herd.cattle.all(
+      animal => fences.paddock.obstacle_between(animal.spot, animal.spot) is none
+    )
     searching.retain(id => separated.has(id))
     if searching.is_empty() { return true }
   }
@@ -114,6 +117,14 @@ test "a cow finds her calf by way of the gate, wherever that is" {
   fences = Fences.new(each(Paddock.all))
   spots = [at(30.0, 21.0), at(56.0, 1.0), at(56.0, 41.0), at(60.0, 21.0), at(75.0, 4.0)]
   expect is_reunited_within(120, separated_pair(each(spots), each(spots), 2.0), fences)
+}
+
+test "a cow goes around the lagoon to a calf that's within 5 m" {
+  (fences, calf) = (Fences.new(:lagoon), at(50.4, 21.0))
+  var rng = random.new(1), herd = separated_pair(at(45.6, 21.0), calf, 0.0)
+  herd.tick([], fences, edit rng)
+  expect herd.cattle[0].seeks_calf(fences)
+  expect is_reunited_within(59, herd, fences)
 }
 
 // Returns a whole herd, whose cows or else whose calves have been set down along the far pasture.

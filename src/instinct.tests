@@ -100,6 +100,16 @@ test "an animal that's pressed against the fence walks along it" {
   expect not moved.spot.is_beyond_gate() and moved.spot.y > cow.spot.y + 1000
 }
 
+test "an animal that wants to go on walks around the water" {
+  var cow = cow_at(43.0, each(17.0, 21.0, 25.0))
+  for _ in 0..300 {
+    gait.walk(edit cow, east, Fences.new(:lagoon))
+    expect not (46_000 <= cow.spot.x <= 50_000 and 16_000 <= cow.spot.y <= 26_000)
+  }
+
+  expect cow.spot.x > 50_000
+}
+
 fn walking(x: F64, y: F64, degrees: F64) -> Animal {
   Animal { id: 1, spot: at(x, y), heading: direction(degrees.to_radians()), speed: 1.0 }
 }
@@ -168,6 +178,7 @@ test "a calf goes to its own mother, and to no other cow" {
 table middle_of_gate(paddock: Paddock) -> F64 {
   :home   => 21.0
   :corner => 33.0
+  :lagoon => 21.0
 }
 
 test "an animal that's through the gate moves on, and leaves it clear" {

@@ -1,12 +1,31 @@
 // The paddocks that a day can be played in. The field and the fence are the same in each.
 import ./field { Spot, Y, fence_x, meter }
+import ./geometry { Rectangle }
 
-pub table Paddock | title: Str | gate_north: Y | gate_south: Y {
-  home            | "Home"     | 18 * meter    | 24 * meter
-  corner          | "Corner"   | 30 * meter    | 36 * meter
+// Ground that cattle walk around, and that no wing may touch. Riders pass through it.
+pub table Obstacle | area: Rectangle {
+  water            | Rectangle { west: 46 * meter, east: 50 * meter, north: 16 * meter, south: 26 * meter }
+}
+
+pub table Paddock | title: Str | gate_north: Y | gate_south: Y | obstacle: Obstacle? {
+  home            | "Home"     | 18 * meter    | 24 * meter    | none
+  corner          | "Corner"   | 30 * meter    | 36 * meter    | none
+  lagoon          | "Lagoon"   | 18 * meter    | 24 * meter    | :water
 }
 
 // Returns the middle of the gate.
 pub fn Paddock.gate(self) -> Spot { Spot { x: fence_x, y: (@gate_north + @gate_south) / 2 } }
 
 pub fn Paddock.is_level_with_gate(self, spot: Spot) -> Bool { @gate_north < spot.y < @gate_south }
+
+// Returns the water or brush that the straight line between two spots touches.
+pub fn Paddock.obstacle_between(self, from: Spot, to: Spot) -> Obstacle? {
+  obstacle = try @obstacle
+  if obstacle.area.touches(from, to) { obstacle } else { none }
+}
+
+pub spec fn Paddock.is_open_ground(self, spot: Spot) -> Bool {
+  obstacle = @obstacle else return true
+  area = obstacle.area
+  not (area.west <= spot.x <= area.east and area.north <= spot.y <= area.south)
+}

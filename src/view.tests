@@ -145,6 +145,13 @@ test "in Corner the wings start from its gateposts, and stop at the middle of it
   expect player.app.drive.fences.tip(:south) == at(52.0, 34.0)
 }
 
+test "a wing can't be laid on the corner of the lagoon" {
+  var player = Player.new(:lagoon)
+  expect not player.press(" 4{left.repeat(4)}").contains("The wing can't")
+  expect player.press(left).contains("The wing can't cross the lagoon.")
+  expect player.app.drive.fences.tip(:north) == at(44.0, 14.0)
+}
+
 test "space stops the day, and f hurries it" {
   var player = Player.new()
   expect player.press(" ").contains("PAUSED") and player.wait(10).contains("5:00")
