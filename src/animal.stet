@@ -1,6 +1,8 @@
 // One animal, and what it can see.
 import ./fences { Fences }
 import ./field { Spot, Vector, meter }
+import ./geometry { Corner }
+import ./paddock { Paddock }
 
 // The blind spot reaches 30 degrees to each side of the tail. This is the cosine of that.
 const blind_spot_edge = 0.8660254037844386
@@ -27,7 +29,12 @@ pub type Mood = calm | uneasy | circling
 pub type Kind = steer | cow(CalfMemory) | calf(mother: Size)
 
 // What a cow knows of her calf.
-pub data CalfMemory { id: Size, last_seen: Spot, ticks_unseen: Size = 0 }
+pub data CalfMemory {
+  id: Size,
+  last_seen: Spot,
+  ticks_unseen: Size = 0,
+  search: Corner? = none,  // the corner of the thicket that she'll look behind next
+}
 
 pub data Turn { heading: Vector, ticks_left: Size }
 
@@ -58,11 +65,14 @@ pub fn Animal.bearing_of(self, spot: Spot) -> Bearing {
   if -ahead > blind_spot_edge * offset.length() { :blind_spot } else { :behind_shoulder }
 }
 
-pub fn Animal.can_see(self, spot: Spot) -> Bool { @bearing_of(spot) is not :blind_spot }
+pub fn Animal.can_see(self, spot: Spot, paddock: Paddock) -> Bool {
+  @bearing_of(spot) is not :blind_spot and not paddock.hides(@spot, spot)
+}
 
-// Whether this is a cow who believes that her calf is far off, or that something is in the way.
+// Whether this is a cow who believes that her calf is far off, behind something or lost.
 pub fn Animal.misses_calf(self, fences: Fences) -> Bool {
   :cow(calf) = @kind else return false
+  if calf.search is not none { return true }
   not (@spot.is_within(calf_range, calf.last_seen) and fences.allow(@spot, calf.last_seen))
 }
 
@@ -71,43 +81,45 @@ pub fn Animal.seeks_calf(self, fences: Fences) -> Bool {
   @mood() is not :circling and @misses_calf(fences)
 }
 
-// A cow knows her calf at any distance, but not in her blind spot.
-fn Animal.notices(self, other: Animal) -> Bool {
+// A cow knows her calf at any distance, but only where she can see it.
+fn Animal.notices(self, other: Animal, paddock: Paddock) -> Bool {
   is_own_calf = @kind is :cow(calf) and calf.id == other.id
   is_companion = other.id != @id and @spot.is_within(companion_range, other.spot)
-  (is_own_calf or is_companion) and @can_see(other.spot)
+  (is_own_calf or is_companion) and @can_see(other.spot, paddock)
 }
 
-pub fn Animal.look(self, riders: [Spot], cattle: [Animal]) -> Sight {
-  claim every rider in result.riders { riders.has(rider) and @can_see(rider) }
+pub fn Animal.look(self, riders: [Spot], cattle: [Animal], paddock: Paddock) -> Sight {
+  claim every rider in result.riders { riders.has(rider) and @can_see(rider, paddock) }
   claim every rider in riders {
-    if @can_see(rider) { result.riders.has(rider) }
+    if @can_see(rider, paddock) { result.riders.has(rider) }
   }
 
-  claim every other in result.cattle { @can_see(other.spot) }
-  claim identical(result.cattle, cattle.filter(other => @should_heed(other)))
+  claim every other in result.cattle { @can_see(other.spot, paddock) }
+  claim identical(result.cattle, cattle.filter(other => @should_heed(other, paddock)))
 
   Sight {
-    riders: riders.filter(rider => @can_see(rider)),
-    cattle: cattle.filter(other => @notices(other)),
+    riders: riders.filter(rider => @can_see(rider, paddock)),
+    cattle: cattle.filter(other => @notices(other, paddock)),
   }
 }
 
 // Of the cattle in view, an animal heeds just those within 12 m, and a cow her own calf too.
-spec fn Animal.should_heed(self, other: Animal) -> Bool {
+spec fn Animal.should_heed(self, other: Animal, paddock: Paddock) -> Bool {
   (east, south) = (other.spot.x - @spot.x, other.spot.y - @spot.y)
-  if not @can_see(other.spot) { return false }
+  if not @can_see(other.spot, paddock) { return false }
   if @kind is :cow(calf) and calf.id == other.id { return true }
   other.id != @id and east * east + south * south <= 12_000 * 12_000
 }
 
-pub proof fn unseen_cattle_are_not_noticed(animal: Animal, cattle: [Animal]) {
+pub proof fn unseen_cattle_are_not_noticed(animal: Animal, cattle: [Animal], paddock: Paddock) {
   claim identical(
-    cattle.filter(other => animal.can_see(other.spot)).filter(other => animal.notices(other)),
-    cattle.filter(other => animal.notices(other)),
+    cattle
+      .filter(other => animal.can_see(other.spot, paddock))
+      .filter(other => animal.notices(other, paddock)),
+    cattle.filter(other => animal.notices(other, paddock)),
   )
 
   if cattle.size > 0 {
-    unseen_cattle_are_not_noticed(animal, cattle[..cattle.size - 1])
+    unseen_cattle_are_not_noticed(animal, cattle[..cattle.size - 1], paddock)
   }
 }

@@ -20,7 +20,7 @@ test "the shoulder is square to the heading, and the blind spot is 60 degrees wi
 test "an animal sees its neighbors, but not itself or those behind its tail or far away" {
   spots = [at(20.0, 20.0), at(23.0, 20.0), at(17.0, 20.0), at(19.0, 23.0), at(40.0, 20.0)]
   cattle = List.filled_by(spots.size, id => Animal { id, spot: spots[id], heading: facing(0) })
-  sight = cattle[0].look([at(15.0, 21.0), at(15.0, 25.0)], cattle)
+  sight = cattle[0].look([at(15.0, 21.0), at(15.0, 25.0)], cattle, :home)
   expect sight.cattle.map(other => other.id) == [1, 3]
   expect sight.riders == [at(15.0, 25.0)]
 }
@@ -47,8 +47,26 @@ fn cow_with_calf(spot: Spot, last_seen: Spot) -> Animal {
 test "a cow sees cattle as far as 12 m, and her calf further, even through fences and each other" {
   spots = [at(50.0, 15.0), at(79.0, 15.0), at(51.0, 15.0), at(62.0, 15.0), at(62.001, 15.0)]
   cattle = List.filled_by(spots.size, id => Animal { id, spot: spots[id], heading: facing(0) })
-  expect cow_with_calf(spots[0], spots[1]).look([], cattle).cattle.map(other => other.id)
+  expect cow_with_calf(spots[0], spots[1]).look([], cattle, :home).cattle.map(other => other.id)
     == [1, 2, 3]
+}
+
+test "brush hides whatever is behind it, in it or on its edge, and water hides nothing" {
+  (eye, spot, is_hidden) = each(
+    (at(44.0, 23.0), at(54.0, 23.0), true),
+    (at(44.0, 23.0), at(47.0, 23.0), true),
+    (at(44.0, 23.0), at(46.0, 23.0), true),
+    (at(44.0, 23.0), at(45.999, 23.0), false),
+    (at(44.0, 20.0), at(48.0, 16.0), true),
+    (at(44.0, 20.0), at(48.0, 15.999), false),
+    (at(44.0, 28.0), at(54.0, 28.0), true),
+    (at(44.0, 28.001), at(54.0, 28.001), false),
+  )
+  paddock = each(Paddock.all)
+  cattle = [cow_with_calf(eye, spot), Animal { id: each(1, 2), spot, heading: facing(0) }]
+  sight = cattle[0].look([spot], cattle, paddock)
+  seen = if is_hidden and paddock is :thicket { 0 } else { 1 }
+  expect sight.riders.size == seen and sight.cattle.size == seen
 }
 
 test "a cow misses a calf that's over 5 m away, or behind the fence or a wing" {
@@ -62,7 +80,10 @@ test "a cow misses a calf that's over 5 m away, or behind the fence or a wing" {
   expect cow_with_calf(cow, calf).misses_calf(Fences.new()) == is_missed
 }
 
-test "a cow misses a calf that's just across the water" {
-  cow = cow_with_calf(at(45.6, 21.0), at(50.4, 21.0))
-  expect cow.misses_calf(Fences.new(:lagoon)) and not cow.misses_calf(Fences.new(:home))
+test "a cow misses a calf that's just across the water, or a corner of the brush" {
+  (paddock, cow) = each(
+    (Paddock.lagoon, cow_with_calf(at(45.6, 21.0), at(50.4, 21.0))),
+    (Paddock.thicket, cow_with_calf(at(45.0, 20.0), at(48.0, 17.0))),
+  )
+  expect cow.misses_calf(Fences.new(paddock)) and not cow.misses_calf(Fences.new(:home))
 }

@@ -102,5 +102,6 @@ table explain(refusal: Refusal) -> Str {
   :past_fence        => "The wing stays on this side of the fence."
   :past_middle       => "The wing can't pass the middle of the gate."
   :across(:water)    => "The wing can't cross the lagoon."
+  :across(:brush)    => "The wing can't cross the thicket."
   :cattle_in_the_way => "There are cattle in the way."
 }

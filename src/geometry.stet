@@ -121,6 +121,8 @@ pub table Corner | east: F64 | south: F64 {
   southwest      | -1.0      | 1.0
 }
 
+pub fn Corner.next(self) -> Corner { Corner.all[(Int(self) + 1) % 4] }
+
 // Returns the spot that's this many meters out from a corner, along each axis.
 pub fn Rectangle.outside(self, corner: Corner, meters: F64) -> Spot {
   spot = Spot {
@@ -129,6 +131,12 @@ pub fn Rectangle.outside(self, corner: Corner, meters: F64) -> Spot {
   }
 
   spot.moved(Vector { x: corner.east, y: corner.south } * meters)
+}
+
+// Whether the spot is outside both of the sides that meet at a corner, and so has both in view.
+pub fn Rectangle.is_off(self, corner: Corner, spot: Spot) -> Bool {
+  offset = @outside(corner, 0.0).offset_to(spot)
+  offset.x * corner.east > 0.0 and offset.y * corner.south > 0.0
 }
 
 // Whether any part of the segment from a to b is inside the rectangle or on its edge.

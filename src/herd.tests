@@ -127,6 +127,18 @@ test "a cow goes around the lagoon to a calf that's within 5 m" {
   expect is_reunited_within(59, herd, fences)
 }
 
+test "a cow whose calf isn't where she last saw it looks behind the thicket" {
+  fences = Fences.new(:thicket)
+  var herd = separated_pair(at(44.0, 23.0), at(54.0, 23.0), F64(each(0..12)) * 0.52)
+  herd.cattle[0].kind = :cow(CalfMemory { id: 1, last_seen: at(44.0, 24.0) })
+  expect is_reunited_within(90, herd, fences)
+
+  // She's marked as seeking it, though she hasn't yet left the spot where it was.
+  var rng = random.new(1)
+  for _ in 0..90 { herd.tick([], fences, edit rng) }
+  expect herd.cattle[0].seeks_calf(fences)
+}
+
 // Returns a whole herd, whose cows or else whose calves have been set down along the far pasture.
 fn parted_at_the_gate(seed: Int, cows_are_through: Bool) -> Herd {
   var rng = random.new(seed)

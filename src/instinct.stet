@@ -4,6 +4,8 @@ import ./animal { Animal, CalfMemory, Sight, Turn, unseen_cattle_are_not_noticed
 import ./fences { Fences }
 import ./field { Spot, Vector, direction, meter, middle_of, tick_seconds, ticks_per_second }
 import ./gait
+import ./geometry { Corner }
+import ./paddock { Paddock }
 
 // An animal's personal space. A rider who's further off than this many meters doesn't move it.
 pub const flight_zone = 11.0
@@ -23,9 +25,15 @@ const turn_ticks = 14
 // A cow looks around when her calf has been out of sight for this long.
 const patience_ticks = 6 * ticks_per_second
 
+// Her patience, and then the time that it takes her to turn a full circle.
+const round_ticks = patience_ticks + 22
+
+// A cow who's searching aims this many meters clear of the thicket's corners.
+const search_room = 0.7
+
 // Returns the animal a tick later. `whim`, from -1 to 1, is which way it feels like wandering.
 pub fn next(animal: Animal, riders: [Spot], cattle: [Animal], fences: Fences, whim: F64) -> Animal {
-  react(animal, animal.look(riders, cattle), fences, whim)
+  react(animal, animal.look(riders, cattle, fences.paddock), fences, whim)
 }
 
 // Whether `moved` is just what the animal would become if all that it can't see were taken away.
@@ -37,8 +45,8 @@ pub spec fn is_move_by_sight(
   fences: Fences,
   whim: F64,
 ) -> Bool {
-  seen_riders = riders.filter(rider => animal.can_see(rider))
-  seen_cattle = cattle.filter(other => animal.can_see(other.spot))
+  seen_riders = riders.filter(rider => animal.can_see(rider, fences.paddock))
+  seen_cattle = cattle.filter(other => animal.can_see(other.spot, fences.paddock))
   max(riders.size, cattle.size) <= Size.max_items()
     and next(animal, seen_riders, seen_cattle, fences, whim) returns _
     and identical(moved, next(animal, seen_riders, seen_cattle, fences, whim))
@@ -55,10 +63,13 @@ pub proof fn only_what_is_seen_counts(
     is_move_by_sight(animal, moved, riders, cattle, fences, whim)
   }
 
-  seen_riders = riders.filter(rider => animal.can_see(rider))
-  seen_cattle = cattle.filter(other => animal.can_see(other.spot))
-  unseen_cattle_are_not_noticed(animal, cattle)
-  prove identical(animal.look(riders, cattle), animal.look(seen_riders, seen_cattle))
+  seen_riders = riders.filter(rider => animal.can_see(rider, fences.paddock))
+  seen_cattle = cattle.filter(other => animal.can_see(other.spot, fences.paddock))
+  unseen_cattle_are_not_noticed(animal, cattle, fences.paddock)
+  prove identical(
+    animal.look(riders, cattle, fences.paddock),
+    animal.look(seen_riders, seen_cattle, fences.paddock),
+  )
 }
 
 pub proof fn an_unseen_rider_changes_nothing(
@@ -70,7 +81,7 @@ pub proof fn an_unseen_rider_changes_nothing(
   fences: Fences,
   whim: F64,
 ) {
-  require not animal.can_see(unseen)
+  require not animal.can_see(unseen, fences.paddock)
   require before.size + after.size < Size.max_items()
 
   claim if next(animal, before + [unseen] + after, cattle, fences, whim) returns moved {
@@ -87,7 +98,7 @@ pub proof fn an_unseen_animal_changes_nothing(
   fences: Fences,
   whim: F64,
 ) {
-  require not animal.can_see(unseen.spot)
+  require not animal.can_see(unseen.spot, fences.paddock)
   require before.size + after.size < Size.max_items()
 
   claim if next(animal, riders, before + [unseen] + after, fences, whim) returns moved {
@@ -95,8 +106,8 @@ pub proof fn an_unseen_animal_changes_nothing(
   }
 
   prove identical(
-    animal.look(riders, before + [unseen] + after),
-    animal.look(riders, before + after),
+    animal.look(riders, before + [unseen] + after, fences.paddock),
+    animal.look(riders, before + after, fences.paddock),
   )
 }
 
@@ -105,7 +116,7 @@ fn react(before: Animal, sight: Sight, fences: Fences, whim: F64) -> Animal {
   claim result.spot == before.spot or fences.allow(before.spot, result.spot)
 
   var animal = before
-  watch_calf(edit animal, sight)
+  watch_calf(edit animal, sight, fences.paddock)
   animal.stress = next_stress(animal, sight)
   animal.pivot = next_pivot(animal, sight)
   animal.turning_back = turn_back(animal, sight)
@@ -189,20 +200,49 @@ fn yield_to_riders(animal: Animal, sight: Sight) -> Vector {
   total
 }
 
-fn watch_calf(edit animal: Animal, sight: Sight) {
+fn watch_calf(edit animal: Animal, sight: Sight, paddock: Paddock) {
   :cow(memory) = animal.kind else return
   animal.kind = :cow(match sight.cattle.first_where(other => other.id == memory.id) {
     some(calf) => CalfMemory { id: memory.id, last_seen: calf.spot }
-    none => CalfMemory { ..memory, ticks_unseen: memory.ticks_unseen + 1 }
+    none => CalfMemory {
+      ..memory,
+      ticks_unseen: memory.ticks_unseen + 1,
+      search: next_search(animal.spot, memory, paddock),
+    }
   })
+}
+
+// Once a cow has looked around, and has seen that her calf isn't where it was, it must be behind
+// the thicket. So she goes around that, from the corner nearest to where she last saw it.
+fn next_search(cow: Spot, calf: CalfMemory, paddock: Paddock) -> Corner? {
+  cover = try paddock.cover()
+  if calf.search is some(corner) {
+    return if cover.is_off(corner, cow) { corner.next() } else { corner }
+  }
+
+  if calf.ticks_unseen < round_ticks or paddock.hides(cow, calf.last_seen) { return none }
+  Corner.all.min_by(corner => cover.outside(corner, 0.0).distance_to(calf.last_seen))
+}
+
+// On open ground a calf can only be in her blind spot, so she turns until she sees it. Where it may
+// be hidden, she turns once in each round, and walks on in between.
+fn is_looking_around(calf: CalfMemory, paddock: Paddock) -> Bool {
+  ticks = if paddock.cover() is none { calf.ticks_unseen } else { calf.ticks_unseen % round_ticks }
+  ticks > patience_ticks
+}
+
+fn where_to_look(calf: CalfMemory, paddock: Paddock) -> Spot {
+  (some(cover), some(corner)) = (paddock.cover(), calf.search) else return calf.last_seen
+  cover.outside(corner, search_room)
 }
 
 // A cow's calf comes before the rest of the herd.
 fn companionship(animal: Animal, sight: Sight, fences: Fences) -> Vector {
   if animal.kind is :cow(calf) {
-    if calf.ticks_unseen > patience_ticks { return animal.heading.perpendicular() }
+    if is_looking_around(calf, fences.paddock) { return animal.heading.perpendicular() }
     if animal.misses_calf(fences) {
-      return animal.spot.direction_to(fences.waypoint(animal.spot, calf.last_seen)) * 1.4
+      goal = where_to_look(calf, fences.paddock)
+      return animal.spot.direction_to(fences.waypoint(animal.spot, goal)) * 1.4
     }
   }
 

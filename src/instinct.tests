@@ -100,14 +100,30 @@ test "an animal that's pressed against the fence walks along it" {
   expect not moved.spot.is_beyond_gate() and moved.spot.y > cow.spot.y + 1000
 }
 
-test "an animal that wants to go on walks around the water" {
-  var cow = cow_at(43.0, each(17.0, 21.0, 25.0))
+test "an animal that wants to go on walks around water and brush" {
+  (paddock, far_side, north) =
+    each((Paddock.lagoon, 50_000, 16_000), (Paddock.thicket, 52_000, 18_000))
+  var cow = cow_at(43.0, each(19.0, 21.0, 25.0))
   for _ in 0..300 {
-    gait.walk(edit cow, east, Fences.new(:lagoon))
-    expect not (46_000 <= cow.spot.x <= 50_000 and 16_000 <= cow.spot.y <= 26_000)
+    gait.walk(edit cow, east, Fences.new(paddock))
+    expect not (46_000 <= cow.spot.x <= far_side and north <= cow.spot.y <= north + 10_000)
   }
 
-  expect cow.spot.x > 50_000
+  expect cow.spot.x > far_side
+}
+
+test "a rider across the lagoon turns a steer back, and one behind or in the thicket does nothing" {
+  steer = Animal { ..cow_at(53.0, 23.0), heading: -east }
+  rider = at(each(45.0, 51.0), 23.0)
+  expect after_ticks(25, steer, [rider], [], :lagoon).heading.x > 0.5
+  expect after_ticks(25, steer, [rider], [], :thicket) == after_ticks(25, steer, [], [], :thicket)
+}
+
+test "a panic spreads across the lagoon, but not through the thicket" {
+  cow = cow_at(45.5, 23.0)
+  frightened = Animal { ..walking(52.2, 23.0, 0.0), stress: 1.0 }
+  expect after_ticks(5, cow, [], [frightened], :lagoon).stress > 0.0
+  expect after_ticks(5, cow, [], [frightened], :thicket) == after_ticks(5, cow, [], [], :thicket)
 }
 
 fn walking(x: F64, y: F64, degrees: F64) -> Animal {
@@ -176,9 +192,10 @@ test "a calf goes to its own mother, and to no other cow" {
 }
 
 table middle_of_gate(paddock: Paddock) -> F64 {
-  :home   => 21.0
-  :corner => 33.0
-  :lagoon => 21.0
+  :home    => 21.0
+  :corner  => 33.0
+  :lagoon  => 21.0
+  :thicket => 9.0
 }
 
 test "an animal that's through the gate moves on, and leaves it clear" {

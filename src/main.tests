@@ -44,6 +44,12 @@ test "--paddock chooses the paddock, which is Home by default" {
   expect first_look("3", ["--paddock", "corner"]) != usual
 }
 
+test "any other paddock is refused, and the four are named" {
+  Env.arguments = ["--paddock", each("swamp", "")]
+  expect main() == 2
+  expect Log.lines.any(line => line.contains("home, corner, lagoon, thicket"))
+}
+
 // Returns the color of the ground in this column of the field's top row, when TERM is `term`.
 fn ground_color(term: Str, column: Int) -> tui.Color {
   Env.vars["TERM"] = term

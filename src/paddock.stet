@@ -5,12 +5,14 @@ import ./geometry { Rectangle }
 // Ground that cattle walk around, and that no wing may touch. Riders pass through it.
 pub table Obstacle | area: Rectangle {
   water            | Rectangle { west: 46 * meter, east: 50 * meter, north: 16 * meter, south: 26 * meter }
+  brush            | Rectangle { west: 46 * meter, east: 52 * meter, north: 18 * meter, south: 28 * meter }
 }
 
 pub table Paddock | title: Str | gate_north: Y | gate_south: Y | obstacle: Obstacle? {
   home            | "Home"     | 18 * meter    | 24 * meter    | none
   corner          | "Corner"   | 30 * meter    | 36 * meter    | none
   lagoon          | "Lagoon"   | 18 * meter    | 24 * meter    | :water
+  thicket         | "Thicket"  | 6 * meter     | 12 * meter    | :brush
 }
 
 // Returns the middle of the gate.
@@ -22,6 +24,15 @@ pub fn Paddock.is_level_with_gate(self, spot: Spot) -> Bool { @gate_north < spot
 pub fn Paddock.obstacle_between(self, from: Spot, to: Spot) -> Obstacle? {
   obstacle = try @obstacle
   if obstacle.area.touches(from, to) { obstacle } else { none }
+}
+
+// Returns the ground that cattle can't see through. Brush hides, and water doesn't.
+pub fn Paddock.cover(self) -> Rectangle? {
+  if @obstacle == :brush { Obstacle.brush.area } else { none }
+}
+
+pub fn Paddock.hides(self, from: Spot, to: Spot) -> Bool {
+  @cover() is some(cover) and cover.touches(from, to)
 }
 
 pub spec fn Paddock.is_open_ground(self, spot: Spot) -> Bool {

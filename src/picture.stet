@@ -255,7 +255,7 @@ fn Ground.look_of(self, animal: Animal) -> Look {
 // Whether a chosen rider would move this animal, if only it could see him.
 fn Ground.is_unaware(self, animal: Animal) -> Bool {
   near = @chosen_riders.filter(rider => rider.distance_to(animal.spot) < flight_zone)
-  not near.is_empty() and not near.any(rider => animal.can_see(rider))
+  not near.is_empty() and not near.any(rider => animal.can_see(rider, @fences.paddock))
 }
 
 // Returns the nearest of `points` directions, counted clockwise from east.

@@ -9,8 +9,12 @@ fn drawn(drive: Drive, columns: Int, rows: Int, palette: ColorSupport = :true_co
 }
 
 test "the fence has one gap, and the riders, wings and cattle are all in the picture" {
-  (paddock, expected) =
-    each((Paddock.home, "#########   #########"), (Paddock.corner, "###############   ###"))
+  (paddock, expected) = each(
+    (Paddock.home, "#########   #########"),
+    (Paddock.corner, "###############   ###"),
+    (Paddock.lagoon, "#########   #########"),
+    (Paddock.thicket, "###   ###############"),
+  )
   text = drawn(Drive.new(1, paddock), 80, 21).text()
   fence =
     text.lines().map(line => if line.char_list().get(58) is some('╫' | '█') { "#" } else { " " })
@@ -32,6 +36,14 @@ test "an animal is drawn the way it faces, and marked if the rider is in its bli
   ground.draw_animal(edit frame, Animal { id: 0, spot: field.at(10.0, 5.0), heading })
   run = frame.runs()[0][0]
   expect run.text == glyph and run.style.color == color
+}
+
+test "an animal is marked if the thicket hides the rider from it" {
+  (paddock, look) = each((Paddock.lagoon, Look.calm), (Paddock.thicket, Look.unaware))
+  chosen_riders: List<Spot> = [field.at(each(45.0, 51.0), 23.0)]
+  ground = Ground { columns: 2, rows: 1, lateness: 0.0, chosen_riders, fences: Fences.new(paddock) }
+  steer = Animal { id: 0, spot: field.at(53.0, 23.0), heading: field.direction(tau / 2.0) }
+  expect ground.look_of(steer) == look
 }
 
 // On a frame of 80 by 42, each cell is one meter square.

@@ -152,6 +152,12 @@ test "a wing can't be laid on the corner of the lagoon" {
   expect player.app.drive.fences.tip(:north) == at(44.0, 14.0)
 }
 
+test "a wing can't be laid on the corner of the thicket" {
+  var player = Player.new(:thicket)
+  expect player.press(" 5{down}").contains("The wing can't cross the thicket.")
+  expect player.app.drive.fences.tip(:south) == at(52.0, 16.0)
+}
+
 test "space stops the day, and f hurries it" {
   var player = Player.new()
   expect player.press(" ").contains("PAUSED") and player.wait(10).contains("5:00")
@@ -197,7 +203,7 @@ test "calm, uneasy, circling and blind cattle have four looks, and the help show
     is_alone = cattle.count(other => place_of(other.spot) == (row, column)) == 1
     if not is_alone or screen[row][column].0 is '!' | '2' { continue }
 
-    is_blind = animal.spot.distance_to(cruz) < 11.0 and not animal.can_see(cruz)
+    is_blind = animal.spot.distance_to(cruz) < 11.0 and not animal.can_see(cruz, :home)
     kind = if animal.mood() is :calm and is_blind { 3 } else { Int(animal.mood()) }
     looks[kind].push_unique(without_ground(screen[row][column]))
   }
