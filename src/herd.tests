@@ -139,6 +139,35 @@ test "a cow whose calf isn't where she last saw it looks behind the thicket" {
   expect herd.cattle[0].seeks_calf(fences)
 }
 
+// She sees it from the south, and loses it again on her way back to the mouth of the funnel.
+test "a cow doesn't give up her way to the gate when the thicket hides her calf again" {
+  var fences = Fences.new(:thicket)
+  fences.move_tip(:north, at(36.0, 2.0), [])
+  fences.move_tip(:south, at(38.0, 14.0), [])
+  herd = separated_pair(at(54.153, 28.623), at(77.488, 38.266), F64(each(0..12)) * 0.52)
+  expect is_reunited_within(120, herd, fences)
+}
+
+// These keep a wing's tip where the keys can put it, and off the boundary, where it makes a pen.
+type TipColumn = Int where 17 <= it <= 29
+type TipRow = Int where 1 <= it <= 20
+
+test "a cow finds her calf anywhere in any paddock, however the wings are set" (
+  paddock: Paddock,
+  seed: Int,
+  tips: [(TipColumn, TipRow); 2],
+) {
+  var fences = Fences.new(paddock), rng = random.new(seed)
+  for i, (column, row) in tips {
+    fences.move_tip(Wing.all[i], at(F64(2 * column), F64(2 * row)), []) catch _ {}
+  }
+
+  spots = List
+    .filled_by(20, _ => at(36.0 + rng.float() * 30.0, rng.float() * 42.0))
+    .filter(spot => fences.allow(spot, spot))
+  expect is_reunited_within(150, separated_pair(spots[0], spots[1], rng.float() * tau), fences)
+}
+
 // Returns a whole herd, whose cows or else whose calves have been set down along the far pasture.
 fn parted_at_the_gate(seed: Int, cows_are_through: Bool) -> Herd {
   var rng = random.new(seed)
@@ -159,6 +188,12 @@ test "in a whole herd with riders about it, every cow finds her calf across the 
   riders = [at(9.0, 21.0), at(16.0, 4.0), at(46.0, 38.0)]
   expect herd.separated_cows(Fences.new()).size == 20
   expect is_reunited_within(90, herd, Fences.new(), riders)
+}
+
+test "in a whole herd, every cow finds her calf across the fence in the other paddocks too" {
+  set_time_limit(120s)
+  fences = Fences.new(each(Paddock.corner, Paddock.lagoon, Paddock.thicket))
+  expect is_reunited_within(120, parted_at_the_gate(1, each(true, false)), fences)
 }
 
 test "cows who turn back for their calves come off the tally" {

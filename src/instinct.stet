@@ -116,7 +116,7 @@ fn react(before: Animal, sight: Sight, fences: Fences, whim: F64) -> Animal {
   claim result.spot == before.spot or fences.allow(before.spot, result.spot)
 
   var animal = before
-  watch_calf(edit animal, sight, fences.paddock)
+  watch_calf(edit animal, sight, fences)
   animal.stress = next_stress(animal, sight)
   animal.pivot = next_pivot(animal, sight)
   animal.turning_back = turn_back(animal, sight)
@@ -200,27 +200,27 @@ fn yield_to_riders(animal: Animal, sight: Sight) -> Vector {
   total
 }
 
-fn watch_calf(edit animal: Animal, sight: Sight, paddock: Paddock) {
+fn watch_calf(edit animal: Animal, sight: Sight, fences: Fences) {
   :cow(memory) = animal.kind else return
   animal.kind = :cow(match sight.cattle.first_where(other => other.id == memory.id) {
     some(calf) => CalfMemory { id: memory.id, last_seen: calf.spot }
     none => CalfMemory {
       ..memory,
       ticks_unseen: memory.ticks_unseen + 1,
-      search: next_search(animal.spot, memory, paddock),
+      search: next_search(animal, memory, fences),
     }
   })
 }
 
-// Once a cow has looked around, and has seen that her calf isn't where it was, it must be behind
-// the thicket. So she goes around that, from the corner nearest to where she last saw it.
-fn next_search(cow: Spot, calf: CalfMemory, paddock: Paddock) -> Corner? {
-  cover = try paddock.cover()
+// If a cow has looked around, and has come to where she last saw her calf, it must be behind the
+// thicket. So she goes around that, from the nearest corner.
+fn next_search(cow: Animal, calf: CalfMemory, fences: Fences) -> Corner? {
+  cover = try fences.paddock.cover()
   if calf.search is some(corner) {
-    return if cover.is_off(corner, cow) { corner.next() } else { corner }
+    return if cover.is_off(corner, cow.spot) { corner.next() } else { corner }
   }
 
-  if calf.ticks_unseen < round_ticks or paddock.hides(cow, calf.last_seen) { return none }
+  if calf.ticks_unseen < round_ticks or cow.misses_calf(fences) { return none }
   Corner.all.min_by(corner => cover.outside(corner, 0.0).distance_to(calf.last_seen))
 }
 
