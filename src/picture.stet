@@ -8,12 +8,15 @@ import ./drive { Drive, Gaucho, day_ticks }
 import ./fences { Fences, Wing }
 import ./field { Spot, Vector, fence_x }
 import ./instinct { flight_zone }
+import ./paddock { Obstacle }
 
-data Shade { red: F64, green: F64, blue: F64 }
+pub data Shade { red: F64, green: F64, blue: F64 }
 Shade is vector
 
 const dry_grass = Shade { red: 72.0, green: 70.0, blue: 34.0 }
 const fresh_grass = Shade { red: 34.0, green: 84.0, blue: 38.0 }
+const deep_water = Shade { red: 10.0, green: 56.0, blue: 116.0 }
+const undergrowth = Shade { red: 24.0, green: 28.0, blue: 14.0 }
 const twilight = Shade { red: 34.0, green: 22.0, blue: 54.0 }
 const sunlight = Shade { red: 240.0, green: 230.0, blue: 160.0 }
 
@@ -36,6 +39,14 @@ pub table Look | grown: Str | calf: Str | color: Color   | meaning: Str {
 
 // In a small font a double arrow is much like a hollow one, so the uneasy are underlined too.
 pub fn Look.style(self) -> Style { Style { color: @color, underline: self is :uneasy } }
+
+// How water and brush are drawn: a glyph, in a color, on ground of this shade.
+pub data Texture { glyph: Str, color: Color, ground: Shade }
+
+pub table texture(obstacle: Obstacle) -> Texture {
+  :water => Texture { glyph: "≈", color: :rgb(70, 200, 215), ground: deep_water }
+  :brush => Texture { glyph: "#", color: :rgb(80, 190, 70), ground: undergrowth }
+}
 
 pub table poncho(gaucho: Gaucho) -> Color {
   :fierro => :rgb(255, 150, 70)
@@ -115,6 +126,15 @@ fn Ground.middle_of(self, cell: Cell) -> Spot {
 
 fn Ground.is_pasture(self, cell: Cell) -> Bool { cell.column >= @fence_column() }
 
+// The east and south edges have no width, so they don't get cells of their own.
+fn Ground.obstacle_at(self, cell: Cell) -> Obstacle? {
+  obstacle = try @fences.paddock.obstacle
+  first = @cell_of(Spot { x: obstacle.area.west, y: obstacle.area.north })
+  last = @cell_of(Spot { x: obstacle.area.east - 1, y: obstacle.area.south - 1 })
+  is_inside = first.column <= cell.column <= last.column and first.row <= cell.row <= last.row
+  if is_inside { obstacle } else { none }
+}
+
 fn Ground.is_in_ring(self, cell: Cell) -> Bool {
   middle = @middle_of(cell)
   @chosen_riders.any(rider => rider.distance_to(middle) < flight_zone)
@@ -128,12 +148,24 @@ fn Ground.is_on_edge_of_ring(self, cell: Cell) -> Bool {
 }
 
 fn Ground.shade(self, cell: Cell) -> Shade {
-  grass = if @is_pasture(cell) { fresh_grass } else { dry_grass }
-  lit = grass.mix(twilight, 0.75 * @lateness * @lateness)
+  @light(cell, if @is_pasture(cell) { fresh_grass } else { dry_grass })
+}
+
+fn Ground.light(self, cell: Cell, bare: Shade) -> Shade {
+  lit = bare.mix(twilight, 0.75 * @lateness * @lateness)
   if @is_in_ring(cell) { lit.mix(sunlight, 0.12) } else { lit }
 }
 
 fn Ground.color(self, cell: Cell) -> Color {
+  // With 16 colors, water and brush are on black, like the rest of the near paddock.
+  if @palette is not :ansi16 and @obstacle_at(cell) is some(obstacle) {
+    return @light(cell, texture(obstacle).ground).color()
+  }
+
+  @grass_color(cell)
+}
+
+fn Ground.grass_color(self, cell: Cell) -> Color {
   // With 16 colors, dry grass would round to the yellow of the uneasy cattle.
   if @palette is :ansi16 and not @is_pasture(cell) { return :black }
 
@@ -156,10 +188,11 @@ fn Ground.mark(self, edit frame: Frame, cell: Cell, glyph: Str, color: Color) {
 }
 
 // An animal that shares a cell with a wing is drawn in reverse, so that neither is lost from view.
+// One that shares a cell with water or brush is drawn on the grass that it's really on.
 fn Ground.mark_animal(self, edit frame: Frame, spot: Spot, glyph: Str, coat: Style) {
   cell = @cell_of(spot)
   is_by_wing = @is_wing_tip(cell) or Wing.all.any(wing => @wing_cells(wing).has(cell))
-  style = Style { ..coat, background: @color(cell), reverse: is_by_wing }
+  style = Style { ..coat, background: @grass_color(cell), reverse: is_by_wing }
   frame.put(cell.column, cell.row, glyph, style)
 }
 
@@ -187,6 +220,7 @@ fn Ground.is_wing_tip(self, cell: Cell) -> Bool {
   Wing.all.any(wing => @cell_of(@fences.tip(wing)) == cell)
 }
 
+// Water and brush are drawn with the grass, so that they hide nothing.
 fn Ground.draw_grass(self, edit frame: Frame) {
   // The seed is fixed, so that the tufts stay where they are.
   var rng = random.new(0)
@@ -203,6 +237,8 @@ fn Ground.draw_grass(self, edit frame: Frame) {
       // The ring's tint is lost on a terminal with few colors, so its edge is dotted too.
       if @is_on_edge_of_ring(cell) {
         @mark(edit frame, cell, ".", sunlight.color())
+      } else if @obstacle_at(cell) is some(obstacle) {
+        @mark(edit frame, cell, texture(obstacle).glyph, texture(obstacle).color)
       } else {
         @mark(edit frame, cell, tuft, @shade(cell).mix(sunlight, 0.22).color())
       }

@@ -96,7 +96,8 @@ test "a cow is marked once she misses her calf" {
 
 test "a frame of any size can be drawn" {
   (columns, rows) = (each(0, 1, 2, 3, 79, 500), each(0, 1, 2, 20, 150))
-  expect drawn(Drive.new(1), columns, rows).text().contains("3") == (columns >= 2 and rows >= 1)
+  expect drawn(Drive.new(1, each(Paddock.all)), columns, rows).text().contains("3")
+    == (columns >= 2 and rows >= 1)
 }
 
 // The glyphs that point each way, clockwise from east.
@@ -136,7 +137,7 @@ type Spread = Int where 0 <= it <= 6
 // Opens each wing by this many meters, and runs it out until it meets the herd.
 fn Drive.run_wings_out(edit self, north: Spread, south: Spread) {
   @move_wing(:north, 0, i8(4 - north))
-  @move_wing(:south, 0, i8(south - 4))
+  @move_wing(:south, 0, i8(south - 4)) catch :across(:brush) {}
   for wing in Wing.all {
     for _ in 0..9 {
       @move_wing(wing, -2, 0) catch _ { break }
@@ -172,8 +173,9 @@ test "only a rider's number can hide an animal that's still to be driven" (
   south: Spread,
   columns: Columns,
   rows: Rows,
+  paddock: Paddock,
 ) {
-  var drive = Drive.new(seed)
+  var drive = Drive.new(seed, paddock)
   drive.run_wings_out(north, south)
   drive.riders[1].move_post(20, 0)
   drive.riders[1].stretch_beat(12, 6)
@@ -239,8 +241,17 @@ test "the whole edge of a ring shows, on any terminal and at any hour" (
   rider: Spot,
   columns: Columns,
   rows: Rows,
+  paddock: Paddock,
 ) {
-  bare = Ground { columns, rows, lateness: F64(second) / 300.0, chosen_riders: [], palette }
+  bare = Ground {
+    columns,
+    rows,
+    lateness: F64(second) / 300.0,
+    chosen_riders: [],
+    fences: Fences.new(paddock),
+    palette,
+  }
+
   without_ring = bare.grass_as_seen()
   with_ring = Ground { ..bare, chosen_riders: [rider] }.grass_as_seen()
   is_near = List.filled_by(rows, row => {
@@ -311,20 +322,22 @@ test "on any terminal, a mark tells how an animal is, which way it faces and if 
 }
 
 // A small field, with ground in and out of a ring on each side of the fence.
-fn ground_at(second: Int, palette: ColorSupport) -> Ground {
+fn ground_at(second: Int, palette: ColorSupport, paddock: Paddock) -> Ground {
   Ground {
     columns: 8,
     rows: 3,
     lateness: F64(second) / 300.0,
     chosen_riders: [field.at(52.0, 21.0)],
+    fences: Fences.new(paddock),
     palette,
   }
 }
 
 test "with 16 colors, no animal stands on its own hue, anywhere or at any hour" {
   color = each(calm_color, unaware_color, uneasy_color, circling_color, searching_color)
+  paddock = each(Paddock.all)
   for second in 0..=300 {
-    ground = ground_at(second, :ansi16)
+    ground = ground_at(second, :ansi16, paddock)
     var frame = Frame.new((ground.columns, ground.rows))
     for y in 0..42 by 14 {
       for x in 0..80 by 6 {
@@ -341,14 +354,51 @@ test "with 16 colors, no animal stands on its own hue, anywhere or at any hour" 
 }
 
 test "with 256 colors, just the pasture is green, all day and in a ring too" {
+  paddock = each(Paddock.all)
   for second in 0..=300 {
-    ground = ground_at(second, :ansi256)
+    ground = ground_at(second, :ansi256, paddock)
     for row in ground.grass_as_seen() {
       for column, (background, _) in row {
         expect is_green(background) == (column >= ground.fence_column())
       }
     }
   }
+}
+
+test "water and brush fill their own cells, with marks that nothing else has, on any terminal" {
+  (paddock, palette) = (each(Paddock.all), each(ColorSupport.all))
+  var drive = Drive.new(1, paddock)
+  drive.riders[0].stretch_beat(8, 0)
+  for y, row in cells_of(as_shown(drawn(drive, 80, 42, palette), palette)) {
+    for x, (glyph, style) in row {
+      expect (glyph == '≈') == (paddock is :lagoon and 46 <= x < 50 and 16 <= y < 26)
+      expect (glyph == '#') == (paddock is :thicket and 46 <= x < 52 and 18 <= y < 28)
+      if glyph is '≈' | '#' {
+        expect not is_animal(glyph) and (style.color is :usual or style.color != style.background)
+      }
+    }
+  }
+}
+
+test "water and brush hide no rider, post or beat" {
+  var drive = Drive.new(1, each(Paddock.lagoon, Paddock.thicket))
+  drive.riders[1].move_post(44, 0)
+  drive.riders[1].stretch_beat(0, 4)
+  drive.riders[0].move_post(46, 12)
+  for _ in 0..90 { drive.riders[0].tick() }
+  frame = drawn(drive, 80, 42)
+  expect [21.0, 23.0, 25.0].map(y => glyph_at(frame, field.at(47.0, y))) == ['●', '·', '○']
+  expect glyph_at(frame, field.at(49.0, 19.0)) == '1'
+}
+
+test "water and brush hide no animal that shares a cell with them" {
+  var drive = Drive.new(1, each(Paddock.lagoon, Paddock.thicket))
+  ground = Ground { columns: 21, rows: 7, lateness: 0.0, chosen_riders: [], fences: drive.fences }
+  cells = drive.herd.cattle.map(animal => ground.cell_of(animal.spot))
+  expect cells.any(cell => ground.obstacle_at(cell) is not none)
+
+  glyphs = drawn(drive, 21, 7).text().lines().map(line => line.char_list())
+  expect cells.all(cell => is_animal(glyphs[cell.row][cell.column]))
 }
 
 test "no cow is marked as seeking her calf while the whole herd circles" {
