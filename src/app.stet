@@ -1,4 +1,5 @@
 // What the player is doing with the drive. This module knows nothing about the screen or the keys.
+import arrays
 import ./drive { Drive, Gaucho }
 import ./fences { Refusal, Wing }
 import ./paddock { Paddock }
@@ -8,7 +9,7 @@ const fast_ticks = 4
 // What the player's orders go to.
 pub type Choice = rider(Gaucho) | all_riders | wing(Wing)
 
-pub type Dialog = help | leaving
+pub type Dialog = help | leaving | paddocks
 
 pub type App {
   pub readonly herd_number: u32,
@@ -17,8 +18,8 @@ pub type App {
   pub dialog: Dialog? = none,
   pub is_paused: Bool = false,
   pub is_fast: Bool = false,
-  pub notice: Text = "",  // why the last order was refused
-  earlier_best: Int = 0,
+  pub notice: Text = "",                 // why the last order was refused
+  earlier_bests: [Int?; 4] = [none; 4],  // in the order of `Paddock`
 }
 
 // The number is kept short, so that it's easy to pass to a friend.
@@ -30,20 +31,38 @@ pub fn App.new(herd_number: u32, paddock: Paddock = :home) -> App {
 
 pub fn App.paddock(self) -> Paddock { @drive.fences.paddock }
 
+// Starts a fresh day in the same paddock.
 pub fn App.start_over(edit self, herd_number: u32) {
-  claim @earlier_best == (old self).best_score()
-  claim @best_score() >= (old self).best_score()
+  claim @paddock() == (old self).paddock()
 
-  self = App { herd_number, drive: Drive.new(herd_number, @paddock()), earlier_best: @best_score() }
+  @start_day(herd_number, @paddock())
 }
 
-// Only a drive that was finished counts.
-pub fn App.best_score(self) -> Int {
-  claim result >= @earlier_best
-  claim if @drive.ending() is not none { result >= @drive.score() }
-  claim result == @earlier_best or (@drive.ending() is not none and result == @drive.score())
+pub fn App.start_day(edit self, herd_number: u32, paddock: Paddock) {
+  claim @herd_number == herd_number and @paddock() == paddock
+  claim every other: Paddock { @earlier_best(other) == (old self).best_score(other) }
+  claim every other: Paddock {
+    if (old self).best_score(other) is some(before) {
+      @best_score(other) is some(now) and now >= before
+    }
+  }
 
-  if @drive.ending() is none { @earlier_best } else { max(@earlier_best, @drive.score()) }
+  earlier_bests = arrays.map(Paddock.all, other => @best_score(other))
+  self = App { herd_number, drive: Drive.new(herd_number, paddock), earlier_bests }
+}
+
+fn App.earlier_best(self, paddock: Paddock) -> Int? { @earlier_bests[Int(paddock)] }
+
+// Only a drive that was finished counts, and only in its own paddock.
+pub fn App.best_score(self, paddock: Paddock) -> Int? {
+  spec counts = paddock == @paddock() and @drive.ending() is not none
+  claim if @earlier_best(paddock) is some(earlier) { result is some(best) and best >= earlier }
+  claim if counts { result is some(best) and best >= @drive.score() }
+  claim result == @earlier_best(paddock) or (counts and result == @drive.score())
+
+  if paddock != @paddock() or @drive.ending() is none { return @earlier_best(paddock) }
+  earlier = @earlier_best(paddock) else return @drive.score()
+  max(earlier, @drive.score())
 }
 
 pub fn App.is_running(self) -> Bool {

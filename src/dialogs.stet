@@ -4,6 +4,7 @@ import extra/tui { Run, Style }
 import ./app { App, random_herd }
 import ./drive { Ending }
 import ./herd { head_count }
+import ./paddock { Paddock }
 import ./picture
 import ./score { Percent }
 
@@ -12,10 +13,14 @@ pub const panel_style = Style { color: :rgb(200, 190, 170), background: :rgb(28,
 const key_style = Style { color: picture.calm_color, bold: true }
 
 pub fn show(edit app: App) {
-  if app.drive.ending() is some(ending) { return results(edit app, ending) }
+  if app.drive.ending() is some(ending) and app.dialog != :paddocks {
+    return results(edit app, ending)
+  }
+
   match app.dialog {
     some(:help) => help(edit app)
     some(:leaving) => confirm_leaving(edit app)
+    some(:paddocks) => choose_paddock(edit app)
     none => {}
   }
 }
@@ -69,22 +74,57 @@ fn confirm_leaving(edit app: App) {
   })
 }
 
+fn choose_paddock(edit app: App) {
+  box("Paddocks", 70, () => {
+    for paddock in Paddock.all {
+      symbol(
+        "{Int(paddock) + 1} {paddock.title.pad_end(8)}",
+        key_style,
+        "{describe(paddock).pad_end(39)} {best_in(app, paddock)}",
+      )
+    }
+
+    ui.separator()
+    captioned([("1-4", "start a fresh day with this herd "), ("Esc", "go back")])
+    for i, key in ['1', '2', '3', '4'] {
+      if ui.is_pressed(:char(key)) { app.start_day(app.herd_number, Paddock.all[i]) }
+    }
+
+    if ui.is_pressed(:escape) { app.dialog = none }
+  })
+}
+
+table describe(paddock: Paddock) -> Str {
+  :home    => "open ground, and a gate straight ahead"
+  :corner  => "the gate is far down the fence"
+  :lagoon  => "water lies before the gate"
+  :thicket => "brush hides riders and calves"
+}
+
+fn best_in(app: App, paddock: Paddock) -> Text {
+  if app.best_score(paddock) is some(best) { "best {best}" } else { "no best yet" }
+}
+
 fn results(edit app: App, ending: Ending) {
   title = match ending {
     :all_through => "All through"
     :dusk => "Dusk"
   }
 
-  box("Herd {app.herd_number}: {title}", 56, () => {
+  best = app.best_score(app.paddock()) else panic("a finished day counts")
+  box("Herd {app.herd_number}: {title}", 58, () => {
     ui.text(verdict(ending, app.drive.calm()))
     ui.separator()
     captioned([("{app.drive.herd.tally()}", "of {head_count} beyond the gate")])
     captioned([("{app.drive.calm()}%", "calm")])
-    captioned([("{app.drive.score()}", "points. Your best so far is {app.best_score()}")])
+    captioned([
+      ("{app.drive.score()}", "points. Your best so far in {app.paddock().title} is {best}"),
+    ])
     ui.separator()
-    captioned([("r", "same herd again "), ("n", "new herd "), ("q", "quit")])
+    captioned([("r", "same herd again "), ("n", "new herd "), ("p", "paddocks "), ("q", "quit")])
     if ui.is_pressed(:char('r')) { app.start_over(app.herd_number) }
     if ui.is_pressed(:char('n')) { app.start_over(random_herd()) }
+    if ui.is_pressed(:char('p')) { app.dialog = :paddocks }
     if ui.is_pressed(:char('q')) { ui.quit() }
   })
 }

@@ -56,6 +56,7 @@ fn handle_keys(edit app: App) {
   if ui.is_pressed(:char('x')) { app.clear_beats() }
   if ui.is_pressed(:char(' ')) { app.is_paused = not app.is_paused }
   if ui.is_pressed(:char('f')) { app.is_fast = not app.is_fast }
+  if ui.is_pressed(:char('p')) { app.dialog = :paddocks }
   if ui.is_pressed(:char('?')) { app.dialog = :help }
   if ui.is_pressed(:char('q')) { app.dialog = :leaving }
 }
@@ -63,10 +64,11 @@ fn handle_keys(edit app: App) {
 fn scoreboard(drive: Drive) {
   seconds = drive.ticks_left.ceil_div(ticks_per_second)
   captioned([
-    ("{drive.herd.tally()}/{head_count}", "beyond the gate    "),
-    ("{drive.calm()}%", "calm    "),
-    ("{drive.score()}", "points    "),
-    ("{seconds / 60}:{(seconds % 60).zero_pad(2)}", "until dusk"),
+    ("{drive.herd.tally()}/{head_count}", "beyond the gate  "),
+    ("{drive.calm()}%", "calm  "),
+    ("{drive.score()}", "points  "),
+    ("{seconds / 60}:{(seconds % 60).zero_pad(2)}", "until dusk  "),
+    (drive.fences.paddock.title, ""),
   ])
 }
 

@@ -48,6 +48,12 @@ test "the tally, the clock and all the keys fit on a small terminal" {
   expect screen.contains("q quit") and player.press("4").contains("q quit")
 }
 
+test "the top line names the paddock" {
+  paddock = each(Paddock.all)
+  var player = Player.new(paddock)
+  expect player.press("").lines()[0].trim().ends_with(" {paddock.title}")
+}
+
 test "the arrows move the chosen rider's post, and wasd his beat" {
   var player = Player.new()
   expect player.press("1{right}{right}{down}ssd").contains("Fierro")
@@ -274,34 +280,104 @@ test "the day waits while q asks, and r starts the same herd over" {
 test "a day played by the keys ends with its results, and can be played again" {
   set_time_limit(120s)
   var player = Player.new()
-  _ = player.press("4{up.repeat(6)}{left.repeat(4)}5{down.repeat(6)}{left.repeat(4)}")
-  _ = player.press(
-    "1{right.repeat(5)}{down.repeat(2)}wwwwddd3{right.repeat(5)}{up.repeat(2)}ssssddd"
-  )
-  _ = player.press("2{right.repeat(4)}{up.repeat(3)}ssssss0")
+  player.open()
   while player.app.is_running() {
     for _ in 0..100 { player.app.advance() }
     beyond = player.app.drive.herd.cattle.count(animal => animal.spot.x >= 58_000)
     (calm, score) = (player.app.drive.calm(), player.app.drive.score())
-    top_line = " {beyond}/200 beyond the gate     {calm}% calm     {score} points"
+    top_line = " {beyond}/200 beyond the gate   {calm}% calm   {score} points"
     expect player.press(right).starts_with(top_line)
   }
 
   points = player.app.drive.score()
   expect player.app.drive.herd.tally() > 150
-  expect player.press("").contains("{points} points. Your best so far is {points}")
+  expect player.press("").contains("{points} points. Your best so far in Home is {points}")
   expect player.press("").contains("Herd 1: ") and not player.press("").contains("…")
-  expect player.press("r").contains("5:00") and player.app.best_score() == points
+  expect player.press("r").contains("5:00") and player.app.best_score(:home) == points
   expect player.app.drive.herd == Drive.new(1).herd
 
   // An idle day doesn't lower the best score, and nor does a new herd.
   while player.app.is_running() { player.app.advance() }
   results = player.press("")
   expect results.contains("Herd 1: Dusk") and results.contains(" 0 of 200 beyond the gate")
-  expect results.contains(" 0 points. Your best so far is {points}")
+  expect results.contains(" 0 points. Your best so far in Home is {points}")
   Random.below.answer_next(7)
-  expect player.press("n").contains("5:00") and player.app.best_score() == points
+  expect player.press("n").contains("5:00") and player.app.best_score(:home) == points
   expect player.app.drive.herd == Drive.new(7).herd
+}
+
+// Opens the wings and posts the riders as README.md says, and leaves all three chosen.
+fn Player.open(edit self) {
+  _ = @press("4{up.repeat(6)}{left.repeat(4)}5{down.repeat(6)}{left.repeat(4)}")
+  _ = @press("1{right.repeat(5)}{down.repeat(2)}wwwwddd3{right.repeat(5)}{up.repeat(2)}ssssddd")
+  _ = @press("2{right.repeat(4)}{up.repeat(3)}ssssss0")
+}
+
+// Nudges the chosen riders east every 12 seconds, until that many are through or the day ends.
+fn Player.nudge_until(edit self, tally: Int) {
+  while @app.is_running() and @app.drive.herd.tally() < tally {
+    for _ in 0..120 { @app.advance() }
+    _ = @press(right)
+  }
+}
+
+fn Player.is_starting(self, herd: Int, paddock: Paddock) -> Bool {
+  (now, fresh) = (@app.drive, Drive.new(herd, paddock))
+  (now.herd, now.fences, now.riders, now.ticks_left)
+    == (fresh.herd, fresh.fences, fresh.riders, 3000)
+}
+
+// Returns what the list of paddocks says of this one.
+fn entry(screen: Str, start: Str) -> Text {
+  screen.lines().first_where(line => line.contains("│  {start}"))
+    else panic("no {start} in {screen}")
+}
+
+test "p starts the same herd in another paddock, and each has its own best" {
+  set_time_limit(120s)
+  var player = Player.new()
+  player.open()
+  player.nudge_until(200)
+  points = player.app.drive.score()
+  results = player.press("")
+  expect points > 0 and results.contains("p paddocks")
+  expect entry(player.press("p"), "1 Home").contains("best {points}")
+  expect player.press("\x1b") == results
+
+  expect player.press("p3").lines()[0].contains("5:00 until dusk   Lagoon")
+  expect player.is_starting(1, :lagoon)
+  player.open()
+  player.nudge_until(1)
+  riding = player.press("")
+  expect player.app.drive.score() > 0 and player.app.is_running()
+
+  list = player.press("p")
+  expect player.wait(20) == list and not list.contains("…")
+  expect entry(list, "1 Home").contains("best {points}")
+  expect ["2 Corner", "3 Lagoon", "4 Thicket"].all(
+    name => entry(list, name).contains("no best yet")
+  )
+  expect player.press("\x1b") == riding and player.wait(10) != riding
+
+  _ = player.press("qr")
+  expect player.is_starting(1, :lagoon) and player.app.best_score(:lagoon) is none
+}
+
+test "the results give the paddock's own best, and the next day is there too" {
+  set_time_limit(120s)
+  var player = Player.new()
+  _ = player.press("p4")
+  while player.app.is_running() { player.app.advance() }
+  expect player.press("").contains(" 0 points. Your best so far in Thicket is 0")
+  expect not player.press("").contains("…")
+
+  Random.below.answer_next(7)
+  _ = player.press("n")
+  expect player.is_starting(7, :thicket)
+  list = player.press("p")
+  expect entry(list, "4 Thicket").contains("best 0") and entry(list, "1 Home").contains("no best")
+  _ = player.press("2")
+  expect player.is_starting(7, :corner) and player.app.choice == :rider(:cruz)
 }
 
 type Width = Int where 0 <= it <= 100
@@ -311,8 +387,9 @@ test "any keys can be pressed on a screen of any size" (
   choices: [u8; 24],
   columns: Width,
   rows: Height,
+  paddock: Paddock,
 ) {
-  var player = Player.at_start((columns, rows))
+  var player = Player.at_start((columns, rows), paddock)
   _ = player.press("\r")
   for choice in choices {
     events = player.session.active_events()
