@@ -4,13 +4,19 @@ import extra/tui { Run, Style }
 import ./app { App, random_herd }
 import ./drive { Ending }
 import ./herd { head_count }
-import ./paddock { Paddock }
+import ./paddock { Obstacle, Paddock }
 import ./picture
 import ./score { Percent }
 
 // The colors of all that isn't the field. They're dark, so that the field's colors show up on them.
 pub const panel_style = Style { color: :rgb(200, 190, 170), background: :rgb(28, 24, 20) }
 const key_style = Style { color: picture.calm_color, bold: true }
+
+const advice = """
+  Come BEHIND an animal's shoulder and it walks on. Come AHEAD of it and it turns back. Right on its
+  tail you're in its blind spot, so ride a beat across the back of the herd. The rest follow those
+  they can see. Work with the edge of the pale ring. Press too hard and they circle.
+  """
 
 pub fn show(edit app: App) {
   if app.drive.ending() is some(ending) and app.dialog != :paddocks {
@@ -28,13 +34,7 @@ pub fn show(edit app: App) {
 fn help(edit app: App) {
   box("One Gate on the Pampas", 76, () => {
     ui.text("Ease {head_count} cattle through the gate before dusk. Calm work scores best.")
-    ui.separator()
-    ui.text("""
-      Come BEHIND an animal's shoulder and it walks on. Come AHEAD of it and
-      it turns back. Right on its tail you're in its blind spot, so ride a
-      beat across the back of the herd. The rest follow those they can see.
-      Work with the edge of the pale ring. Press too hard and they circle.
-      """)
+    ui.text(advice.replace("\n", " "))
     ui.separator()
     for look in picture.Look.all {
       ui.row(gap: 3, () => {
@@ -49,12 +49,18 @@ fn help(edit app: App) {
       symbol("●··○", Style { color: picture.poncho(:cruz) }, "post and beat")
     })
 
+    ui.row(gap: 3, () => {
+      ground(:water, "water: cattle go around")
+      ground(:brush, "brush: the same, and it hides you")
+    })
+
     ui.separator()
     symbol("1 2 3 ", key_style, "choose a rider, or 0 for all three")
     symbol("4 5   ", key_style, "choose a fence wing. Open them wide to make a funnel")
     symbol("←↑↓→  ", key_style, "move the rider's post, or the wing's tip")
     symbol("wasd  ", key_style, "stretch a beat out from the post. x clears it")
     symbol("space ", key_style, "pause, to give orders at leisure. f runs the day faster")
+    symbol("p     ", key_style, "while riding, choose a paddock and see your best scores")
     captioned([("Enter", "ride")])
     if ui.is_pressed(:enter) or ui.is_pressed(:escape) or ui.is_pressed(:char('?')) {
       app.dialog = none
@@ -148,6 +154,11 @@ fn box(title: Str, columns: Size, children: fn()) {
 
 fn symbol(glyph: Str, style: Style, meaning: Str) {
   ui.styled_text([Run { text: glyph, style }, Run { text: " {meaning}" }])
+}
+
+fn ground(obstacle: Obstacle, meaning: Str) {
+  texture = picture.texture(obstacle)
+  symbol(texture.glyph.repeat(2), Style { color: texture.color }, meaning)
 }
 
 fn spaced(glyphs: Str) -> Text { glyphs.char_list().map(glyph => "{glyph}").join(" ") }

@@ -214,12 +214,8 @@ test "calm, uneasy, circling and blind cattle have four looks, and the help show
     looks[kind].push_unique(without_ground(screen[row][column]))
   }
 
-  // With no cattle behind it, every mark on the screen is the help's own.
   _ = player.press("?")
-  help = player.session.render((edit provider) => with ui.View = edit provider {
-    dialogs.show(edit player.app)
-  })
-
+  help = player.help_alone()
   in_help = cells_of(as_shown(help, palette)).flat_map(row => row.map(without_ground))
   for marks in looks {
     expect not marks.is_empty()
@@ -259,6 +255,39 @@ test "the game opens with its help, and the day waits for it" {
   screen = player.wait(10)
   expect screen.contains("blind spot") and screen.contains("Enter ride") and screen.contains("5:00")
   expect not player.press("\r").contains("blind spot") and player.press("?").contains("blind spot")
+}
+
+// With no field behind it, every mark is the help's own.
+fn Player.help_alone(edit self) -> tui.Frame {
+  @session.render((edit provider) => with ui.View = edit provider { dialogs.show(edit @app) })
+}
+
+test "without color, water and brush show, with a post on them, and the help has the same marks" {
+  (paddock, row, in_help) =
+    each((Paddock.lagoon, "≈●≈≈", "≈≈ water"), (Paddock.thicket, "#●####", "## brush"))
+  var player = Player.new(paddock)
+  player.palette = :no_color
+  _ = player.press(" 2{right.repeat(22)}")
+  expect player.app.drive.riders[1].post == at(47.0, 21.0)
+  field_row = as_shown(player.frame(), :no_color).text().lines()[11]
+  expect field_row.char_list()[46..].starts_with(row.char_list())
+
+  _ = player.press("?")
+  help = as_shown(player.help_alone(), :no_color).text()
+  expect help.contains(in_help) and help.contains("choose a paddock")
+  expect help.contains("Enter ride") and not help.contains("…") and help.contains("╯")
+}
+
+test "the help's paragraph wraps as a whole, so a line ends only where the next word won't fit" {
+  columns = each(40..=80)
+  var player = Player.at_start((columns, 60))
+  lines: List<Text> = player.help_alone().text().lines().map(line => line.replace("│", "").trim())
+  first = lines.find_where(line => line.starts_with("Come BEHIND")) else panic("no paragraph")
+  last = lines.find_where(line => line.ends_with("circle.")) else panic("no end to it")
+  room = min(columns, 76) - 6
+  for i in first..last {
+    expect lines[i].size + 1 + lines[i + 1].cut(' ').0.size > room
+  }
 }
 
 test "q asks before it quits" {
