@@ -66,6 +66,10 @@ pub fn Animal.bearing_of(self, spot: Spot) -> Bearing {
 }
 
 pub fn Animal.can_see(self, spot: Spot, paddock: Paddock) -> Bool {
+  // Nothing is seen through the thicket, or in it.
+  claim if paddock.hides(@spot, spot) { not result }
+  claim if paddock is :thicket and not paddock.is_open_ground(spot) { not result }
+
   @bearing_of(spot) is not :blind_spot and not paddock.hides(@spot, spot)
 }
 

@@ -150,3 +150,13 @@ pub fn Rectangle.touches(self, a: Spot, b: Spot) -> Bool {
     and not (are_on_one_side(a, b, northwest, southeast)
       and are_on_one_side(a, b, northeast, southwest))
 }
+
+// No touch is missed: it's found if the point that's s/n of the way from a to b is in the
+// rectangle.
+pub proof fn a_point_of_a_rectangle_is_found(area: Rectangle, a: Spot, b: Spot, s: Int, n: Int) {
+  require n > 0 and 0 <= s <= n
+  require area.west * n <= a.x * (n - s) + b.x * s <= area.east * n
+  require area.north * n <= a.y * (n - s) + b.y * s <= area.south * n
+
+  claim area.touches(a, b)
+}

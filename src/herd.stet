@@ -3,26 +3,30 @@ import math { tau }
 import random { Rng }
 import ./animal { Animal, CalfMemory }
 import ./fences { Fences, Wing }
-import ./field { Spot, at, direction, fence_x }
+import ./field { Spot, at, direction, fence_x, meter }
 import ./geometry { segments_meet }
 import ./instinct
 
 pub const head_count = 200
 const calf_count = 20
 
+// A new herd is west of any water or brush. This is checked as each animal is placed, since the
+// prover can't follow a cosine.
+type StartingSpot = Spot where it.x < 46 * meter
+
 pub type Herd { pub readonly cattle: List<Animal> }
 
 // Returns a herd that's grazing in the middle of the near paddock.
 pub fn Herd.new(edit rng: Rng) -> Herd {
+  claim result.cattle.size == 200
+  claim every animal in result.cattle { animal.spot.x < 46_000 }
+
   var cattle = List<Animal>()
   for id in 0..head_count {
     // A sunflower's spiral spreads them evenly, and a little scatter hides the pattern.
     offset = direction(F64(id) * 2.39996) * F64(id).sqrt() + direction(rng.float() * tau) * 0.4
-    cattle.push(Animal {
-      id,
-      spot: at(31.0, 21.0).moved(offset),
-      heading: direction(rng.float() * tau),
-    })
+    spot: StartingSpot = at(31.0, 21.0).moved(offset)
+    cattle.push(Animal { id, spot, heading: direction(rng.float() * tau) })
   }
 
   for _ in 0..calf_count { make_pair(edit cattle, edit rng) }
@@ -32,6 +36,8 @@ pub fn Herd.new(edit rng: Rng) -> Herd {
 
 // Makes a cow and her calf of two neighbors that aren't paired yet.
 fn make_pair(edit cattle: [Animal], edit rng: Rng) {
+  claim every i in 0..cattle.size { cattle[i].spot == (old cattle)[i].spot }
+
   var unpaired = cattle.filter(animal => animal.kind is :steer)
   cow = unpaired.swap_remove(rng.below(unpaired.size))
   calf = unpaired.min_by(animal => animal.spot.distance_to(cow.spot))

@@ -7,6 +7,9 @@ test "a new herd is two hundred head, all on the near side" (seed: Int) {
   expect herd.cattle.size == 200 and herd.tally() == 0
 }
 
+// No herd can start further east than this, whatever its scatter.
+expect 31.0 + F64(head_count - 1).sqrt() + 0.4 < 46.0
+
 test "the tally rises when an animal goes through, and falls when it comes back" {
   var rng = random.new(1)
   going = Animal { id: 0, spot: at(57.95, 21.0), heading: direction(0.0), speed: 1.0 }

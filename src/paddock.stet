@@ -22,6 +22,11 @@ pub fn Paddock.is_level_with_gate(self, spot: Spot) -> Bool { @gate_north < spot
 
 // Returns the water or brush that the straight line between two spots touches.
 pub fn Paddock.obstacle_between(self, from: Spot, to: Spot) -> Obstacle? {
+  spec lagoon = Rectangle { west: 46_000, east: 50_000, north: 16_000, south: 26_000 }
+  spec thicket = Rectangle { west: 46_000, east: 52_000, north: 18_000, south: 28_000 }
+  claim (result == :water) == (self is :lagoon and lagoon.touches(from, to))
+  claim (result == :brush) == (self is :thicket and thicket.touches(from, to))
+
   obstacle = try @obstacle
   if obstacle.area.touches(from, to) { obstacle } else { none }
 }
@@ -32,6 +37,8 @@ pub fn Paddock.cover(self) -> Rectangle? {
 }
 
 pub fn Paddock.hides(self, from: Spot, to: Spot) -> Bool {
+  claim result == (@obstacle_between(from, to) == :brush)
+
   @cover() is some(cover) and cover.touches(from, to)
 }
 
