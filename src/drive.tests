@@ -100,7 +100,7 @@ test "the same orders at close quarters upset the herd, and score far less" {
 
 test "with no orders, dusk falls on a herd that's still on the near side" {
   set_time_limit(120s)
-  var drive = Drive.new(1)
+  var drive = Drive.new(1, each(Paddock.all))
   for _ in 0..2999 { drive.tick() }
   expect drive.ending() is none
   drive.tick()
