@@ -213,7 +213,17 @@ fn line(from: Cell, to: Cell) -> List<Cell> {
 }
 
 fn Ground.wing_cells(self, wing: Wing) -> List<Cell> {
-  line(@cell_of(@fences.tip(wing)), @cell_of(@fences.gatepost(wing)))
+  (tip, post) = (@fences.tip(wing), @fences.gatepost(wing))
+  var cells = line(@cell_of(tip), @cell_of(post))
+
+  // Rounding can lay the line on water or brush. There it's drawn just where the wing is.
+  for step in 0..cells.size {
+    if @obstacle_at(cells[step]) is not none {
+      cells[step] = @cell_of(tip.moved(tip.offset_to(post) * F64(step) / F64(cells.size)))
+    }
+  }
+
+  cells
 }
 
 fn Ground.is_wing_tip(self, cell: Cell) -> Bool {

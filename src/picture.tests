@@ -380,6 +380,15 @@ test "water and brush fill their own cells, with marks that nothing else has, on
   }
 }
 
+test "a wing that passes close by water or brush isn't drawn across it" {
+  (paddock, wing) = (each(Paddock.lagoon, Paddock.thicket), each(Wing.all))
+  tip = field.at(F64(2 * each(17..=29)), F64(2 * each(0..=21)))
+  var fences = Fences.new(paddock)
+  fences.move_tip(wing, tip, []) catch _ { return }
+  ground = Ground { columns: 80, rows: 21, lateness: 0.0, chosen_riders: [], fences }
+  expect ground.wing_cells(wing).all(cell => ground.obstacle_at(cell) is none)
+}
+
 test "water and brush hide no rider, post or beat" {
   var drive = Drive.new(1, each(Paddock.lagoon, Paddock.thicket))
   drive.riders[1].move_post(44, 0)
