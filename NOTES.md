@@ -41,8 +41,11 @@ Each holds in every paddock.
   turn once it has begun one.
 - Twenty of the two hundred are calves. A cow is separated if hers is over 5 m away, or behind the
   fence, a wing, water or brush. She looks around when it has been out of sight for six seconds.
-- A cow who can't see her calf goes by where she last saw it. In Thicket, if it isn't there and
-  looking around doesn't find it, she looks on the other sides of the brush.
+- A cow who can't see her calf goes by where she last saw it. So one whose calf has just slipped
+  behind the brush isn't a `!` at once.
+- In Thicket she turns one circle after each six seconds, and walks on in between. If she has looked
+  around and has come to where she last saw her calf, she goes clockwise around the brush until she
+  sees it, and is a `!` meanwhile.
 - A rider turns her back like any animal, and can hold her off while he stays. She keeps trying.
 - A calf drifts toward its mother when it sees her within 12 m.
 - A circling animal can't be steered, and a circling cow doesn't seek her calf until she settles.
@@ -71,9 +74,10 @@ Each holds in every paddock.
   "The wing can't cross the thicket." That comes after the other refusals, but before cattle in the
   way.
 - Water and brush look unlike each other, the grass and every animal, even without color. They hide
-  no animal, rider, post or beat.
+  no animal, rider, post or beat. A ring's dots are drawn over them.
 - The day ends as soon as all two hundred are through. Each paddock has its own best score, from
-  finished days only, which lasts until the program ends.
+  finished days only, which lasts until the program ends. A finished day of 0 points is a best too.
 - The day stands still while `p` lists the paddocks. Choosing one starts a fresh day with the same
-  herd number. Starting over and a new herd keep the paddock.
+  herd number, even if it's the paddock that you're in. Esc goes back to the day or its results.
+  Starting over and a new herd keep the paddock.
 - `--paddock` with any other name than the four exits with 2, and names them.

@@ -4,8 +4,9 @@ A game for the terminal. You have three gauchos, two fence wings and five minute
 ease two hundred cattle through one gate.
 
     stet build
-    tmp/main              # a random herd
-    tmp/main --herd 3     # the same herd every time
+    tmp/main                    # a random herd
+    tmp/main --herd 3           # the same herd every time
+    tmp/main --paddock lagoon   # or home, corner or thicket
 
 It's best on a terminal of 80 by 24 or more. It needs no color, but its font has to have the marks
 below.
@@ -31,28 +32,46 @@ for it.
 | arrows | move the rider's post, or the wing's tip |
 | `w` `a` `s` `d`, `x` | stretch a beat out from the post, or clear it |
 | space, `f` | pause, which still takes orders, or run the day four times as fast |
+| `p` | list the paddocks and your best in each, and start a fresh day in one |
 | `?`, `q` | help, and quit or start over |
 
-To begin, open both wings into a wide funnel. Post the riders in an arc behind the herd, each with
-a beat across its back, and then press `0` and nudge them east a step at a time. Roll a wing up to
-free the strays behind it, and ride along the boundary to get one out of a corner. A beat that's
-squeezed against an edge springs back as its post moves away.
+To begin in Home, open both wings into a wide funnel. Post the riders in an arc behind the herd,
+each with a beat across its back, and then press `0` and nudge them east a step at a time. Roll a
+wing up to free the strays behind it, and ride along the boundary to get one out of a corner. A beat
+that's squeezed against an edge springs back as its post moves away.
 
 Each head beyond the gate is worth 2 to 10 points, by how calm you kept the herd. Finishing early
 adds a little. Anything over 2,000 is fine work.
 
+## The paddocks
+Cattle walk around water (`≈`) and brush (`#`), and no wing can cross either. Riders pass through.
+Cattle see across water, but not through brush. Outside Home, nudging blindly will stampede them.
+
+| Paddock | The ground | A hint |
+|-|-|-|
+| Home | open, with the gate straight ahead | Begin as above. |
+| Corner | the gate is far to the south | Run the north wing out long, and the south wing to the boundary. Swing the arc around to the northwest, and push toward the gate, not the fence. |
+| Lagoon | water lies before the gate | Open both wings to the boundary, and keep well back while the herd parts around the water. Once nearly half are through, narrow the funnel and follow them in, on longer beats. |
+| Thicket | the gate is far to the north, with brush to the south of the way in | Run the north wing to the boundary. Push the herd north first, and then east along the top of the brush, keeping where they can see you. Roll up the south wing for the last strays. |
+
 ## What's proved
+All of this holds in every paddock.
+
 - **The tally** is the number of cattle beyond the gate. The day ends just when they're all through
   or it's dusk.
 - **No animal is lost.** The herd is always two hundred head, and each cow keeps her own calf. An
   animal changes sides only between the gateposts, and no step of its crosses a wing.
+- **Water and brush.** No animal is ever in either, or steps across either, and no wing touches
+  them. That a new herd starts clear of them is checked as each day begins.
 - **Sight.** In each tick of the day, every animal does just what it would have if the riders and
-  cattle that it can't see weren't there. It goes by where the riders really are. Of the cattle in
-  view, it heeds just those within 12 m, and a cow her calf too. The angles of its field of view,
-  and what it does about what it sees, are only tested.
-- **A wing** is at most 24 m long, and on its own half of the near paddock. An order to move it
-  never swings it over an animal, and a move that keeps these rules is accepted. Which key gives
-  which order is only tested.
+  cattle that it can't see weren't there. It sees nothing along a line that touches the thicket. It
+  goes by where the riders really are. Of the cattle in view, it heeds just those within 12 m, and a
+  cow her calf too. The angles of its field of view, and what it does about what it sees, are only
+  tested.
+- **A wing** is at most 24 m long, stays in the near paddock and doesn't pass the middle of its
+  gate. An order to move it never swings it over an animal, and a move that keeps these rules, and
+  clear of water and brush, is accepted. Which key gives which order, and which refusal is shown,
+  are only tested.
 - **A rider** and his beat stay on the near side of the fence, and the beat reaches at most 14 m
   along each axis. Moving a post never changes its beat's shape: only an edge holds the end back,
   and the beat is as it was once the post is back. That he rides it, and what each key does to it,
@@ -62,20 +81,27 @@ adds a little. Anything over 2,000 is fine work.
   seconds sooner scores more. A whole herd that's through beats one that's 13 points less calm,
   however fast that was. Every animal's stress is added up in every tick, but how that total
   becomes the calm is only tested.
-- **The best score** counts only finished days, and starting over doesn't lower it.
+- **A paddock's best score** counts only the days that were finished there. Starting over or
+  changing paddocks lowers none of them, and starting over keeps the paddock.
 
 ## What's only tested
 - Cattle walk on, turn back, follow, keep their distance, balk at the gate, circle and settle. They
-  heed riders within 11 m, and never leap.
+  heed riders within 11 m, and never leap. They walk around water and brush, and see across water.
+- Where each paddock's gate is, and where its wings start.
 - A calf goes to its mother. A cow finds her calf around the wings and through the gate, alone, in
   a whole herd and with riders about. A rider who stands in her way holds her off until he leaves.
+  She goes around water and brush however the wings are set, short of penning her, and searches
+  behind the thicket.
 - A rider gets to his post and rides his beat, at no more than a trot.
 - On a few sample herds, steady work gets them all through, rough work scores far less, and a herd
-  that's left alone doesn't make the trip.
-- The screen, including the tally and the scores that it shows, the keys and `--herd`. No wing or
-  wing's number hides an animal, and each animal's mark is true of it. On any terminal, no two marks
-  are alike, and a rider's ring shows. The help's marks are the field's. With 16 colors, no animal
-  stands on its own hue, and with 256 the pasture is green.
+  that's left alone doesn't make the trip. Four whole days in Home end just as they did before
+  there were other paddocks.
+- With herd 1 in each of the other paddocks, a player who follows the hint by the keys gets them all
+  through for 1,800 or more, and one who nudges east every 12 seconds scores under 1,000.
+- The screen, including the tally and the scores that it shows, the keys, `--herd` and `--paddock`.
+  No water, brush, wing or wing's number hides an animal, and each animal's mark is true of it. On
+  any terminal, no two marks are alike, and a rider's ring shows. The help's marks are the field's.
+  With 16 colors, no animal stands on its own hue, and with 256 the pasture is green.
 
 ## What's checked at run time
 The proofs don't rule out a crash. Indexes and arithmetic that aren't proved safe are checked as the
