@@ -1,5 +1,4 @@
 // What the player is doing with the drive. This module knows nothing about the screen or the keys.
-import arrays
 import ./drive { Drive, Gaucho }
 import ./fences { Refusal, Wing }
 import ./paddock { Paddock }
@@ -34,6 +33,10 @@ pub fn App.paddock(self) -> Paddock { @drive.fences.paddock }
 // Starts a fresh day in the same paddock.
 pub fn App.start_over(edit self, herd_number: u32) {
   claim @paddock() == (old self).paddock()
+  claim every other: Paddock { @earlier_best(other) == (old self).best_score(other) }
+  claim every other: Paddock {
+    is_no_lower(@best_score(other), (old self).best_score(other))
+  }
 
   @start_day(herd_number, @paddock())
 }
@@ -42,13 +45,20 @@ pub fn App.start_day(edit self, herd_number: u32, paddock: Paddock) {
   claim @herd_number == herd_number and @paddock() == paddock
   claim every other: Paddock { @earlier_best(other) == (old self).best_score(other) }
   claim every other: Paddock {
-    if (old self).best_score(other) is some(before) {
-      @best_score(other) is some(now) and now >= before
-    }
+    is_no_lower(@best_score(other), (old self).best_score(other))
   }
 
-  earlier_bests = arrays.map(Paddock.all, other => @best_score(other))
+  earlier_bests = [
+    @best_score(:home),
+    @best_score(:corner),
+    @best_score(:lagoon),
+    @best_score(:thicket),
+  ]
   self = App { herd_number, drive: Drive.new(herd_number, paddock), earlier_bests }
+}
+
+spec fn is_no_lower(now: Int?, before: Int?) -> Bool {
+  if before is some(earlier) { now is some(best) and best >= earlier } else { true }
 }
 
 fn App.earlier_best(self, paddock: Paddock) -> Int? { @earlier_bests[Int(paddock)] }
@@ -56,8 +66,8 @@ fn App.earlier_best(self, paddock: Paddock) -> Int? { @earlier_bests[Int(paddock
 // Only a drive that was finished counts, and only in its own paddock.
 pub fn App.best_score(self, paddock: Paddock) -> Int? {
   spec counts = paddock == @paddock() and @drive.ending() is not none
-  claim if @earlier_best(paddock) is some(earlier) { result is some(best) and best >= earlier }
-  claim if counts { result is some(best) and best >= @drive.score() }
+  claim is_no_lower(result, @earlier_best(paddock))
+  claim if counts { is_no_lower(result, @drive.score()) }
   claim result == @earlier_best(paddock) or (counts and result == @drive.score())
 
   if paddock != @paddock() or @drive.ending() is none { return @earlier_best(paddock) }
