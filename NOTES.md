@@ -1,7 +1,10 @@
 # Notes
 
 ## Open questions about the spec
-None.
+- Should `x` put a wing back even when cattle stand in its way? The ticket says "in one press and at
+  once", and doesn't speak of cattle. But the wing would pass through them, against rule 2. So for
+  now it stays, and the status line says "There are cattle in the way.", as it does for the arrows.
+  A stray just behind a wide funnel can be such an animal.
 
 ## Rules that must always hold
 Each holds in every paddock.
@@ -24,6 +27,8 @@ Each holds in every paddock.
 13. In Corner, Lagoon and Thicket, careful work by the keys alone can bring all two hundred through
     for 1,800 points or more. README's opening, with `0` nudged east every 12 seconds without
     looking, scores under 1,000 there.
+14. A wing that's been put back stands exactly as it did when the day began.
+15. `x` on a wing leaves the other wing, the posts, the beats and the clock as they were.
 
 ## Other rules
 - The field, the fence, the riders' first posts and each numbered herd are the same in every
@@ -73,6 +78,12 @@ Each holds in every paddock.
 - A move that would make a wing touch water or brush brings "The wing can't cross the lagoon." or
   "The wing can't cross the thicket." That comes after the other refusals, but before cattle in the
   way.
+- With a wing chosen, `x` puts it back at once, whether the day is running, fast or paused, but not
+  while a box is open. The wing stays chosen. That clears an earlier notice, even if the wing was
+  there already.
+- `x` carries the tip back in a straight line. If an animal is in or on the triangle between the
+  gatepost, the tip and where the tip began, the wing doesn't move at all. Water and brush never
+  stop it, since it's put down clear of them.
 - Water and brush look unlike each other, the grass and every animal, even without color. They hide
   no animal, rider, post or beat. A ring's dots are drawn over them.
 - The day ends as soon as all two hundred are through. Each paddock has its own best score, from
