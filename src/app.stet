@@ -126,6 +126,11 @@ pub fn App.clear_beats(edit self) {
   for gaucho in @chosen_riders() { @drive.riders[Int(gaucho)].clear_beat() }
 }
 
+pub fn App.reset_wing(edit self, wing: Wing) {
+  @notice.clear()
+  @drive.reset_wing(wing) catch refusal { @notice = explain(refusal) }
+}
+
 table explain(refusal: Refusal) -> Str {
   :too_long          => "The wing won't reach any further."
   :past_fence        => "The wing stays on this side of the fence."

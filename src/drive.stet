@@ -37,6 +37,7 @@ pub type Drive {
 
 pub fn Drive.new(seed: Int, paddock: Paddock = :home) -> Drive {
   claim result.fences.paddock == paddock
+  claim result.fences == Fences.new(paddock)
 
   var rng = random.new(seed)
   herd = Herd.new(edit rng)
@@ -111,6 +112,27 @@ pub fn Drive.move_wing(edit self, wing: Wing, east: i8, south: i8) {
       and every animal in @herd.cattle { (old @fences).swings_clear_of(wing, goal, animal.spot) })
 
   tip = @fences.tip(wing).moved(Vector { x: F64(east), y: F64(south) })
+  @fences.move_tip(wing, tip, @herd.cattle.map(animal => animal.spot))
+}
+
+// Puts a wing back where it began the day, or fails with a fences.Refusal.
+pub fn Drive.reset_wing(edit self, wing: Wing) {
+  // Nothing but the wing moves, and a refusal changes nothing.
+  claim identical(self, Drive { ..old self, fences: @fences })
+  claim @fences.paddock == (old @fences).paddock
+  claim every other: Wing {
+    other == wing or @fences.tip(other) == (old @fences).tip(other)
+  }
+
+  claim if fails { @fences == old @fences }
+
+  // It stands as a new day's does, unless it would have been swung over one of the herd.
+  spec start = Fences.new((old @fences).paddock).tip(wing)
+  claim if succeeds { @fences.tip(wing) == start }
+  claim succeeds
+    == (every animal in @herd.cattle { (old @fences).swings_clear_of(wing, start, animal.spot) })
+
+  tip = Fences.new(@fences.paddock).tip(wing)
   @fences.move_tip(wing, tip, @herd.cattle.map(animal => animal.spot))
 }
 

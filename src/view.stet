@@ -53,7 +53,10 @@ fn handle_keys(edit app: App) {
     if ui.is_pressed(:char(step.letter)) { app.stretch_beats(step.east, step.south) }
   }
 
-  if ui.is_pressed(:char('x')) { app.clear_beats() }
+  if ui.is_pressed(:char('x')) {
+    if app.choice is :wing(wing) { app.reset_wing(wing) } else { app.clear_beats() }
+  }
+
   if ui.is_pressed(:char(' ')) { app.is_paused = not app.is_paused }
   if ui.is_pressed(:char('f')) { app.is_fast = not app.is_fast }
   if ui.is_pressed(:char('p')) { app.dialog = :paddocks }

@@ -165,6 +165,124 @@ test "a wing can't be laid on the corner of the thicket" {
   expect player.app.drive.fences.tip(:south) == at(52.0, 16.0)
 }
 
+// Returns a wing's tip after these keys.
+fn Player.tip_after(edit self, wing: Wing, keys: Str) -> Spot {
+  _ = @press(keys)
+  @app.drive.fences.tip(wing)
+}
+
+test "x puts back only the chosen wing, and the arrows go on from there" {
+  var player = Player.new()
+  expect player.tip_after(:north, " 4{up.repeat(6)}{left.repeat(4)}") == at(44.0, 2.0)
+  expect player.tip_after(:south, "5{down.repeat(6)}{left.repeat(4)}") == at(44.0, 40.0)
+  expect player.tip_after(:south, "x") == at(52.0, 28.0)
+  expect player.app.drive.fences.tip(:north) == at(44.0, 2.0)
+  expect player.tip_after(:north, "4x") == at(52.0, 14.0)
+  expect player.tip_after(:north, left) == at(50.0, 14.0)
+}
+
+test "x puts a wing back exactly from the boundary, and a second x changes nothing" {
+  var player = Player.new()
+  expect player.tip_after(:south, " 5{down.repeat(7)}") == at(52.0, 41.999)
+  expect player.tip_after(:south, "x") == at(52.0, 28.0)
+  screen = player.press("")
+  expect player.press("x") == screen and screen.contains("The herd is grazing.")
+  expect player.is_starting(1, :home)
+}
+
+test "x puts back a wing that's rolled up" {
+  var player = Player.new()
+  expect player.tip_after(:north, " 4{right.repeat(3)}{down.repeat(2)}") == at(58.0, 18.0)
+  expect player.tip_after(:north, "x") == at(52.0, 14.0)
+}
+
+test "x puts a wing back by its own paddock's gate" {
+  var corner = Player.new(:corner), thicket = Player.new(:thicket)
+  expect corner.tip_after(:south, " 5{up.repeat(3)}") == at(52.0, 34.0)
+  expect corner.tip_after(:south, "x") == at(52.0, 40.0)
+  expect thicket.tip_after(:north, " 4{up}{left.repeat(2)}") == at(48.0, 0.0)
+  expect thicket.tip_after(:north, "x") == at(52.0, 2.0)
+}
+
+test "x puts back a wing whose tip is beyond the thicket" {
+  var player = Player.new(:thicket)
+  expect player.tip_after(:south, " 5{right}{down.repeat(9)}{left.repeat(2)}") == at(50.0, 34.0)
+  expect player.tip_after(:south, "x") == at(52.0, 16.0)
+}
+
+test "putting a wing back clears a notice at once" {
+  var player = Player.new(:lagoon)
+  expect player.press(" 4{left.repeat(5)}").contains("The wing can't cross the lagoon.")
+  expect player.app.drive.fences.tip(:north) == at(44.0, 14.0)
+  expect player.press("x").contains("The herd is grazing.")
+  expect player.app.drive.fences.tip(:north) == at(52.0, 14.0)
+}
+
+test "x clears a notice even if the wing is there already, but not if a rider is chosen" {
+  var player = Player.new(:thicket)
+  expect player.press(" 5{down}2x").contains("The wing can't cross the thicket.")
+  expect player.press("5x").contains("The herd is grazing.") and player.is_starting(1, :thicket)
+}
+
+test "x on a wing leaves the beats, and x on riders leaves the wings" {
+  var player = Player.new()
+  beat = (at(3.0, 21.0), at(9.0, 21.0))
+  expect player.beat_after(:cruz, " 2ddd") == beat
+  expect player.beat_after(:cruz, "4{up.repeat(3)}x") == beat
+  expect player.beat_after(:cruz, "{up.repeat(3)}{each("0", "2")}x") == (beat.0, beat.0)
+  expect player.app.drive.fences.tip(:north) == at(52.0, 8.0)
+}
+
+test "x does nothing while a box is open, and works while the day runs" {
+  (open, close) = each(("?", "\r"), ("p", "\x1b"), ("q", "\x1b"))
+  (pace, ticks) = each((" ", 20), (" f", 80))
+  var player = Player.new()
+  expect player.tip_after(:north, " 4{up.repeat(3)}") == at(52.0, 8.0)
+  expect player.tip_after(:north, "{open}x{close}") == at(52.0, 8.0)
+  _ = player.press(pace)
+  _ = player.wait(20)
+  expect player.tip_after(:north, "x") == at(52.0, 14.0)
+  expect player.app.drive.ticks_left == 3000 - ticks
+  _ = player.wait(20)
+  expect player.app.drive.ticks_left == 3000 - 2 * ticks
+}
+
+test "x does nothing behind the day's results" {
+  set_time_limit(120s)
+  var player = Player.new()
+  _ = player.press("4{up}")
+  while player.app.is_running() { player.app.advance() }
+  expect player.press("").contains("Herd 1: Dusk")
+  expect player.tip_after(:north, "x") == at(52.0, 12.0)
+}
+
+// Whether an animal is in the triangle of (58, 18), (52, 2) and (52, 14).
+fn Player.has_cattle_in_the_way(self) -> Bool {
+  @app.drive.herd.cattle.any(animal => {
+    (west, north) = (58_000 - animal.spot.x, 18_000 - animal.spot.y)
+    west <= 6000 and 4 * west <= 6 * north <= 16 * west
+  })
+}
+
+test "x doesn't swing a wing over cattle, says so, and works once they've gone" {
+  set_time_limit(120s)
+  var player = Player.new()
+  player.open()
+  expect player.tip_after(:north, "4{right.repeat(4)}0") == at(52.0, 2.0)
+  player.nudge_until(20)
+  expect player.has_cattle_in_the_way()
+  expect player.press("4x").contains("There are cattle in the way.")
+  expect player.app.drive.fences.tip(:north) == at(52.0, 2.0)
+
+  _ = player.press("0")
+  while player.app.is_running() and player.has_cattle_in_the_way() {
+    player.nudge_until(player.app.drive.herd.tally() + 1)
+  }
+
+  expect not player.press("4x").contains("cattle in the way")
+  expect player.app.drive.fences.tip(:north) == at(52.0, 14.0)
+}
+
 test "space stops the day, and f hurries it" {
   var player = Player.new()
   expect player.press(" ").contains("PAUSED") and player.wait(10).contains("5:00")
