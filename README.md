@@ -31,6 +31,7 @@ for it.
 | `4` `5` | choose the north or the south wing |
 | arrows | move the rider's post, or the wing's tip |
 | `w` `a` `s` `d`, `x` | stretch a beat out from the post, or clear it |
+| `x`, with a wing chosen | put the wing back where it began the day, unless cattle are in its way |
 | space, `f` | pause, which still takes orders, or run the day four times as fast |
 | `p` | list the paddocks and your best in each, and start a fresh day in one |
 | `?`, `q` | help, and quit or start over |

@@ -57,7 +57,7 @@ fn help(edit app: App) {
     ui.separator()
     symbol("1 2 3 ", key_style, "choose a rider, or 0 for all three")
     symbol("4 5   ", key_style, "choose a fence wing. Open them wide to make a funnel")
-    symbol("←↑↓→  ", key_style, "move the rider's post, or the wing's tip")
+    symbol("←↑↓→  ", key_style, "move the rider's post, or the wing's tip. x puts a wing back")
     symbol("wasd  ", key_style, "stretch a beat out from the post. x clears it")
     symbol("space ", key_style, "pause, to give orders at leisure. f runs the day faster")
     symbol("p     ", key_style, "while riding, choose a paddock and see your best scores")

@@ -126,7 +126,7 @@ fn latest_news(app: App) -> (Text, Color) {
 
 fn key_line(choice: Choice) {
   orders: List<(Text, Text)> = if choice is :wing(_) {
-    [("0-5", "choose"), ("←↑↓→", "move the wing's tip")]
+    [("0-5", "choose"), ("←↑↓→", "move the wing's tip"), ("x", "reset")]
   } else {
     [("0-5", "choose"), ("←↑↓→", "post"), ("wasd", "beat"), ("x", "stand")]
   }

@@ -49,6 +49,22 @@ test "the tally, the clock and all the keys fit on a small terminal" {
   expect screen.contains("q quit") and player.press("4").contains("q quit")
 }
 
+test "the bottom line says what x does to a wing and to a rider, and fits whole" {
+  var player = Player.new()
+  for_wing = player.press(" {each(4, 5)}").lines()[23].trim()
+  expect for_wing.contains("move the wing's tip x reset") and for_wing.ends_with("q quit")
+  for_rider = player.press("2").lines()[23].trim()
+  expect for_rider.contains("x stand") and not for_rider.contains("x reset")
+}
+
+test "the help tells of x on a wing, and fits whole under the top line" {
+  var player = Player.at_start((80, 24))
+  screen = player.press("")
+  expect screen.contains("the wing's tip. x puts a wing back") and not screen.contains("…")
+  expect screen.starts_with(" 0/200 beyond the gate") and screen.contains("Ease 200 cattle")
+  expect screen.contains("Enter ride") and screen.contains("╯")
+}
+
 test "the top line names the paddock" {
   paddock = each(Paddock.all)
   var player = Player.new(paddock)
