@@ -73,6 +73,10 @@ All of this holds in every paddock.
   gate. An order to move it never swings it over an animal, and a move that keeps these rules, and
   clear of water and brush, is accepted. Which key gives which order, and which refusal is shown,
   are only tested.
+- **Putting a wing back** leaves it exactly as it began the day, with its tip 6 m west of its post
+  and 4 m out from the gate, and clears any notice. It's refused, with a notice, just when it would
+  swing over an animal, and the wing then stays. Either way the other wing, the posts, the beats,
+  the cattle and the clock are as they were. That `x` gives this order is only tested.
 - **A rider** and his beat stay on the near side of the fence, and the beat reaches at most 14 m
   along each axis. Moving a post never changes its beat's shape: only an edge holds the end back,
   and the beat is as it was once the post is back. That he rides it, and what each key does to it,
@@ -88,7 +92,7 @@ All of this holds in every paddock.
 ## What's only tested
 - Cattle walk on, turn back, follow, keep their distance, balk at the gate, circle and settle. They
   heed riders within 11 m, and never leap. They walk around water and brush, and see across water.
-- Where each paddock's gate is, and where its wings start.
+- Where each paddock's gate is.
 - A calf goes to its mother. A cow finds her calf around the wings and through the gate, alone, in
   a whole herd and with riders about. A rider who stands in her way holds her off until he leaves.
   She goes around water and brush however the wings are set, short of penning her, and searches

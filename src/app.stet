@@ -1,6 +1,6 @@
 // What the player is doing with the drive. This module knows nothing about the screen or the keys.
 import ./drive { Drive, Gaucho }
-import ./fences { Refusal, Wing }
+import ./fences { Fences, Refusal, Wing }
 import ./paddock { Paddock }
 
 const fast_ticks = 4
@@ -127,6 +127,23 @@ pub fn App.clear_beats(edit self) {
 }
 
 pub fn App.reset_wing(edit self, wing: Wing) {
+  // Only this wing and the notice change: no post, beat or animal, and not the clock or its pace.
+  claim identical(self, App { ..old self, drive: @drive, notice: @notice })
+  claim identical(@drive.herd, old @drive.herd) and @drive.riders == old @drive.riders
+  claim @drive.ticks_left == old @drive.ticks_left
+  spec before = old @drive.fences
+  claim every other: Wing {
+    other == wing or @drive.fences.tip(other) == before.tip(other)
+  }
+
+  // The wing goes back and leaves no notice, unless it would pass over an animal.
+  spec start = Fences.new(before.paddock).tip(wing)
+  claim if every animal in @drive.herd.cattle { before.swings_clear_of(wing, start, animal.spot) } {
+    @drive.fences.tip(wing) == start and @notice.is_empty()
+  } else {
+    @drive.fences == before and not @notice.is_empty()
+  }
+
   @notice.clear()
   @drive.reset_wing(wing) catch refusal { @notice = explain(refusal) }
 }

@@ -46,6 +46,11 @@ pub spec fn Fences.swings_clear_of(self, wing: Wing, tip: Spot, animal: Spot) ->
 }
 
 pub fn Fences.new(paddock: Paddock = :home) -> Fences {
+  // Each tip starts 6 m west of its own gatepost, and 4 m out from the gate.
+  claim result.tip(:north) == Spot { x: 52_000, y: paddock.gate_north - 4000 }
+  claim result.tip(:south) == Spot { x: 52_000, y: paddock.gate_south + 4000 }
+  claim result.paddock == paddock
+
   Fences {
     paddock,
     north_tip: Spot { x: fence_x - 6 * meter, y: paddock.gate_north - 4 * meter },

@@ -226,6 +226,29 @@ test "x puts back a wing whose tip is beyond the thicket" {
   expect player.tip_after(:south, "x") == at(52.0, 16.0)
 }
 
+type Presses = Int where 1 <= it <= 12
+
+test "wherever the arrows take a wing, x restores the day's start or tells of cattle in the way" (
+  paddock: Paddock,
+  wing: Wing,
+  moves: [(Step, Presses); 6],
+) {
+  var player = Player.new(paddock)
+  fresh = player.press(" {Int(wing) + 4}")
+  for (step, times) in moves {
+    _ = player.press([up, left, down, right][Int(step)].repeat(times))
+  }
+
+  tip = player.app.drive.fences.tip(wing)
+  screen = player.press("x")
+  if screen.contains("There are cattle in the way.") {
+    // Only a wing that reaches west of 46 m can be among a new herd.
+    expect tip.x < 46_000 and player.app.drive.fences.tip(wing) == tip
+  } else {
+    expect screen == fresh and player.is_starting(1, paddock)
+  }
+}
+
 test "putting a wing back clears a notice at once" {
   var player = Player.new(:lagoon)
   expect player.press(" 4{left.repeat(5)}").contains("The wing can't cross the lagoon.")
