@@ -56,38 +56,40 @@ Cattle see across water, but not through brush. Outside Home, nudging blindly wi
 | Thicket | the gate is far to the north, with brush to the south of the way in | Run the north wing to the boundary. Push the herd north first, and then east along the top of the brush, keeping where they can see you. Roll up the south wing for the last strays. |
 
 ## What's proved
-All of this holds in every paddock.
+All of this holds in every paddock. Which key gives which order, and what the screen shows, are only
+tested.
 
 - **The tally** is the number of cattle beyond the gate. The day ends just when they're all through
   or it's dusk.
 - **No animal is lost.** The herd is always two hundred head, and each cow keeps her own calf. An
-  animal changes sides only between the gateposts, and no step of its crosses a wing.
+  animal passes the fence only between the gateposts, and never steps across a wing.
 - **Water and brush.** No animal is ever in either, or steps across either, and no wing touches
   them. That a new herd starts clear of them is checked as each day begins.
-- **Sight.** In each tick of the day, every animal does just what it would have if the riders and
-  cattle that it can't see weren't there. It sees nothing along a line that touches the thicket. It
-  goes by where the riders really are. Of the cattle in view, it heeds just those within 12 m, and a
-  cow her calf too. The angles of its field of view, and what it does about what it sees, are only
-  tested.
+- **Sight.** Every animal does just what it would if the riders and cattle that it can't see weren't
+  there, and it can't see through the thicket. It sees a rider where he is, and not at his post. Of
+  the cattle in view, it notices just those within 12 m, and a cow notices her calf at any distance.
+  The angles of its field of view, and what it does about what it sees, are only tested.
 - **A wing** is at most 24 m long, stays in the near paddock and doesn't pass the middle of its
-  gate. An order to move it never swings it over an animal, and a move that keeps these rules, and
-  clear of water and brush, is accepted. Which key gives which order, and which refusal is shown,
-  are only tested.
+  gate. It's never swung over an animal. A move is refused only if it would break these limits, or
+  the game finds cattle, water or brush in the way.
 - **Putting a wing back** leaves it exactly as it began the day, with its tip 6 m west of its post
-  and 4 m out from the gate, and clears any notice. It's refused, with a notice, just when it would
-  swing over an animal, and the wing then stays. Either way the other wing, the posts, the beats,
-  the cattle and the clock are as they were. That `x` gives this order is only tested.
+  and 4 m out from the gate, and clears any notice. If the game finds cattle in the way, the wing
+  stays, and there's a notice. Either way the other wing, the posts, the beats, the cattle and the
+  clock are as they were.
+- **What's in the way** of a wing, a step or an animal's view is never missed. That the game finds
+  nothing there when the way is clear is only tested. So it isn't proved that a wing with a clear
+  way will move, or go back.
 - **A rider** and his beat stay on the near side of the fence, and the beat reaches at most 14 m
   along each axis. Moving a post never changes its beat's shape: only an edge holds the end back,
-  and the beat is as it was once the post is back. That he rides it, and what each key does to it,
-  are only tested.
-- **The score** is 2 to 10 points a head, and up to 200 more for finishing early. More cattle, more
-  calm or more daylight left never scores less. At the same calm, of 50% or more, finishing three
-  seconds sooner scores more. A whole herd that's through beats one that's 13 points less calm,
-  however fast that was. Every animal's stress is added up in every tick, but how that total
-  becomes the calm is only tested.
+  and the beat is as it was once the post is back. That he rides it, and how it's stretched and
+  cleared, are only tested.
+- **The score** is 2 to 10 points a head, and up to 200 more for finishing early. With the rest the
+  same, more cattle, more calm or more daylight left never scores less. If the calm is the same, and
+  at least 50%, finishing three seconds sooner scores more. Getting the whole herd through beats any
+  day whose calm is lower by 13 or more, as 90% beats 77%, however fast that day was. Every animal's
+  stress is added up all day, but how that total becomes the calm is only tested.
 - **A paddock's best score** counts only the days that were finished there. Starting over or
-  changing paddocks lowers none of them, and starting over keeps the paddock.
+  changing paddocks lowers no best score, and starting over keeps the paddock.
 
 ## What's only tested
 - Cattle walk on, turn back, follow, keep their distance, balk at the gate, circle and settle. They
