@@ -54,3 +54,67 @@ shown is the part that the north wing shuts.
    gap, and its hints do run the wings to the boundary. In Home, with the north tip at (52, 0) and a
    calf behind that wing, its mother comes back through the gate and waits by the tip. The day can't
    be finished until the wing is moved, and the status line has no word for that.
+
+## 2027-01-08, at d1d52e0
+I found two new bugs, both on the screen, and that bug 1 reaches further than was known. The numbers
+go on from the review above, whose bugs and questions are all still open.
+
+### What I tried
+- The built game in a terminal: Ctrl-Z and `fg`, Ctrl-C in a box, a paste, stray keys, the other
+  code for an arrow, the fast clock against a real one, and screens from 40 by 12 to 120 by 40.
+- Rule 12, against the program at b63a7c3. All 100 days of random orders in Home ended with the same
+  tally, calm, score and fingerprint of the herd.
+- Rule 13's blind nudges, on 240 days with herds from 51 to 9,999. The best was 740 points.
+- 600 days of pressing a herd and then leaving it, in all four paddocks and with six settings of the
+  wings. I watched for cows who stayed apart from their calves, or whose `!` was wrong. None
+  panicked, and in Home no calm cow stayed apart for a minute.
+
+### Bug 1 again: a cow stalls at the fence too, and there she didn't look around and wasn't a `!`
+**Input.** A `Session` with herd 9017 in Corner, on 80 by 24. Before the first tick press `4`, down
+twice and left three times, and `5`, up twice and left three times. Post the riders as `Player.open`
+does. Press right after each 80 ticks, 20 times. After 40 more, press `x` and left 30 times. Watch
+animal 170.
+
+**The right answer.** NOTES.md has her look around once her calf has been out of sight for six
+seconds. She'd see it, over 5 m off on open ground, and go to it as a `!`.
+
+**What it did.** From 2:11 to 1:31 she stood at (57.999, 17.928), calm, among other cattle and with
+no rider within 35 m. She didn't turn around, and wasn't a `!`. Her calf was 6 to 10 m behind her,
+unseen for over 42 seconds.
+
+So try a cure at the fence and the wings as well. With `--herd 9` in Thicket, the wings as they
+start and the same riders, nudged 21 times, animal 193 stood against the south wing for 30 seconds.
+
+### Bug 3: the south wing is drawn at the boundary when it's 2 m short, and cattle get out there
+**Input.** Herd 18 in Home, in a `Session` on 80 by 24. Give the keys of `Player.open`, which leave
+the south tip at (44, 40), and press right after each 120 ticks. Then play the day again, with `5`,
+down and `0` added to the opening, which puts that tip at (44, 41.999).
+
+**The right answer.** An open gap looks unlike a shut one, since README's hints tell the player to
+run a wing to the boundary. The north tip's gap of 2 m does show, as a row of grass above the `4`.
+
+**What it did.** The two openings give the same screen, in every cell and color, with the `5` on the
+field's last row. In the first day, animal 197 walks through the unseen gap at 3:23, and is left in
+the southeast corner. That day ends at dusk with 199 through and 1,974 points. The second ends with
+all 200 and 2,034.
+
+**How often.** With that opening, cattle were lost through the gap on 5 of herds 1 to 40. In Corner,
+whose hint is to run the south wing to the boundary, it starts at (52, 40) and looks as if it's
+there already. The press that shuts the gap changes nothing on the screen. The gap does show on 80
+by 25, 100 by 30 and 120 by 40.
+
+### Bug 4, a small one: a refusal that's repeated can vanish at once
+**Input.** `--herd 1 --paddock lagoon`, paused. Press `4` and left five times, which brings "The
+wing can't cross the lagoon." Press left again 2.9 seconds later.
+
+**The right answer.** The second refusal is explained for a few seconds, as the first was.
+
+**What it did.** A tenth of a second after that press, the status line said "The herd is grazing.",
+as it does after a move that worked.
+
+### For the owner to decide
+3. **Is a search around the thicket too slow in a crowd?** NOTES.md has a cow always go clockwise,
+   and she does, but among other cattle the long way can take a quarter of the day. In 27 of my 200
+   days in Thicket, a calm cow with no rider near was still searching after a minute apart. One that
+   I followed set out from the southwest corner, with her calf east of the brush. She went by the
+   north side, and saw it after about 70 seconds.
