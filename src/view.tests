@@ -3,6 +3,7 @@ import ./drive { Gaucho }
 import ./fences { Wing }
 import ./field { Spot, at, direction }
 import ./paddock { Paddock }
+import ./stalls { Watch }
 import ./terminals { as_shown, cells_of, hue }
 
 const up = "\x1b[A"
@@ -12,14 +13,14 @@ const left = "\x1b[D"
 
 type Player { app: App, session: ui.Session, palette: ColorSupport = :true_color }
 
-fn Player.new(paddock: Paddock = :home) -> Player {
-  var player = Player.at_start((80, 24), paddock)
+fn Player.new(paddock: Paddock = :home, herd: u32 = 1) -> Player {
+  var player = Player.at_start((80, 24), paddock, herd)
   _ = player.press("\r")
   player
 }
 
-fn Player.at_start(size: (Int, Int), paddock: Paddock = :home) -> Player {
-  Player { app: App.new(1, paddock), session: ui.Session.new(size) }
+fn Player.at_start(size: (Int, Int), paddock: Paddock = :home, herd: u32 = 1) -> Player {
+  Player { app: App.new(herd, paddock), session: ui.Session.new(size) }
 }
 
 // Returns the text on the screen after these keys.
@@ -496,6 +497,10 @@ test "a day played by the keys ends with its results, and can be played again" {
 // Opens the wings and posts the riders as README.md says, and leaves all three chosen.
 fn Player.open(edit self) {
   _ = @press("4{up.repeat(6)}{left.repeat(4)}5{down.repeat(6)}{left.repeat(4)}")
+  @post_arc()
+}
+
+fn Player.post_arc(edit self) {
   _ = @press("1{right.repeat(5)}{down.repeat(2)}wwwwddd3{right.repeat(5)}{up.repeat(2)}ssssddd")
   _ = @press("2{right.repeat(4)}{up.repeat(3)}ssssss0")
 }
@@ -506,6 +511,47 @@ fn Player.nudge_until(edit self, tally: Int) {
     for _ in 0..120 { @app.advance() }
     _ = @press(right)
   }
+}
+
+fn Player.nudge(edit self, times: Int, ticks_apart: Int) {
+  for _ in 0..times {
+    for _ in 0..ticks_apart { @app.advance() }
+    _ = @press(right)
+  }
+}
+
+// Plays out the day, in which no cow may stall, or be free for a minute and not reach her calf.
+fn Player.watch_cows(edit self) {
+  var watch = Watch.new()
+  while @app.is_running() {
+    @app.advance()
+    drive = @app.drive
+    riders = drive.riders.map(rider => rider.spot)
+    expect watch.find_stall(drive.herd.cattle, riders, drive.fences) == none
+    expect not watch.has_been_apart_for(60)
+  }
+}
+
+test "no cow stalls in a herd that was pressed against water or brush" {
+  set_time_limit(120s)
+  (paddock, herd) = each((Paddock.lagoon, 85), (Paddock.lagoon, 72), (Paddock.thicket, 13))
+  var player = Player.new(paddock, u32(herd))
+  player.open()
+  player.nudge(14, 120)
+  for _ in 0..120 { player.app.advance() }
+  expect player.press(left.repeat(30)).contains("2:00 until dusk")
+  player.watch_cows()
+}
+
+test "no cow stalls in a herd that was pressed against the fence" {
+  set_time_limit(120s)
+  var player = Player.new(:corner, 9017)
+  _ = player.press("4{down.repeat(2)}{left.repeat(3)}5{up.repeat(2)}{left.repeat(3)}")
+  player.post_arc()
+  player.nudge(20, 80)
+  for _ in 0..40 { player.app.advance() }
+  _ = player.press("x{left.repeat(30)}")
+  player.watch_cows()
 }
 
 fn Player.is_starting(self, herd: Int, paddock: Paddock) -> Bool {
