@@ -23,7 +23,9 @@ Each holds in every paddock.
    it, unless a rider's number is there.
 10. No animal is ever in water or brush, or steps across either, and no wing touches them.
 11. An animal does just what it would if all that the thicket hides from it weren't there.
-12. In Home, the same herd and orders give the same day as they did before there were four paddocks.
+12. No cow stalls, however many cattle are around her. To stall is to stay within half a meter of
+    one spot for 15 seconds, while she's calm, no rider is within 11 m, her calf is over 5 m off,
+    and no wing pens one from the other.
 13. In Corner, Lagoon and Thicket, careful work by the keys alone can bring all two hundred through
     for 1,800 points or more. README's opening, with `0` nudged east every 12 seconds without
     looking, scores under 1,000 there.
@@ -58,7 +60,8 @@ Each holds in every paddock.
 - A cow who seeks her calf is a `!`, even if she's uneasy or can't see a rider. Any other animal is
   marked as blind only if it's calm, and sees none of the chosen riders whose rings it's in.
 - Cattle steer away from each other but don't collide, so in a pressed herd several share one cell
-  of the screen.
+  of the screen. But a cow who's looking around or going to her calf doesn't give way to them, or
+  balk at the gate, unless a rider is pressing her.
 - An animal that shares a cell with a wing is drawn in reverse. At the wing's tip, even on the
   fence, it takes the place of the number until it leaves. Elsewhere the fence hides an animal
   that's just beyond it.

@@ -98,11 +98,10 @@ tested.
 - A calf goes to its mother. A cow finds her calf around the wings and through the gate, alone, in
   a whole herd and with riders about. A rider who stands in her way holds her off until he leaves.
   She goes around water and brush however the wings are set, short of penning her, and searches
-  behind the thicket.
+  behind the thicket. She doesn't stall in a crowd, by a wing, the fence, water or brush.
 - A rider gets to his post and rides his beat, at no more than a trot.
 - On a few sample herds, steady work gets them all through, rough work scores far less, and a herd
-  that's left alone doesn't make the trip. Four whole days in Home end just as they did before
-  there were other paddocks.
+  that's left alone doesn't make the trip. Four whole days in Home end just as recorded.
 - With herd 1 in each of the other paddocks, a player who follows the hint by the keys gets them all
   through for 1,800 or more, and one who nudges east every 12 seconds scores under 1,000.
 - The screen, including the tally and the scores that it shows, the keys, `--herd` and `--paddock`.

@@ -76,15 +76,15 @@ fn played(seed: Int, manner: Manner) -> Drive {
   drive
 }
 
-// This changes if any animal ends the day a millimeter from where it did. The fingerprints below
-// were taken when Home was the only paddock.
+// This changes if any animal ends the day a millimeter from where it did. Take the fingerprints
+// below afresh when cattle are meant to behave differently.
 fn Drive.fingerprint(self) -> Int {
   @herd.cattle.sum(animal => (animal.id + 1) * (animal.spot.x + 3 * animal.spot.y))
 }
 
 test "steady work brings the whole herd through before dusk" {
   set_time_limit(120s)
-  (seed, fingerprint) = each((1, 2_538_609_105), (2, 2_579_595_081))
+  (seed, fingerprint) = each((1, 2_644_968_309), (2, 2_639_727_852))
   drive = played(seed, :steady)
   expect drive.ending() == :all_through and drive.calm() >= 85 and drive.score() > 1800
   expect drive.fingerprint() == fingerprint
@@ -92,7 +92,7 @@ test "steady work brings the whole herd through before dusk" {
 
 test "the same orders at close quarters upset the herd, and score far less" {
   set_time_limit(120s)
-  (seed, fingerprint) = each((1, 2_436_706_329), (2, 2_061_687_766))
+  (seed, fingerprint) = each((1, 2_367_806_076), (2, 2_139_778_878))
   drive = played(seed, :rough)
   expect drive.calm() < 70 and drive.score() < 1500
   expect drive.fingerprint() == fingerprint

@@ -120,8 +120,22 @@ fn react(before: Animal, sight: Sight, fences: Fences, whim: F64) -> Animal {
   animal.stress = next_stress(animal, sight)
   animal.pivot = next_pivot(animal, sight)
   animal.turning_back = turn_back(animal, sight)
-  gait.walk(edit animal, urge(animal, sight, fences, whim), fences)
+
+  // A cow who's free to seek her calf heeds nothing else, since other urges could cancel that one.
+  if is_free(animal, sight) and seek_calf(animal, fences) is some(own_urge) {
+    gait.walk_straight(edit animal, own_urge, fences)
+  } else {
+    gait.walk(edit animal, urge(animal, sight, fences, whim), fences)
+  }
+
   animal
+}
+
+// It isn't circling or turning back, and no rider is pressing it.
+fn is_free(animal: Animal, sight: Sight) -> Bool {
+  animal.pivot is none
+    and animal.turning_back is none
+    and not sight.riders.any(rider => pressure(animal, rider) > 0.0)
 }
 
 fn urge(animal: Animal, sight: Sight, fences: Fences, whim: F64) -> Vector {
@@ -236,16 +250,18 @@ fn where_to_look(calf: CalfMemory, paddock: Paddock) -> Spot {
   cover.outside(corner, search_room)
 }
 
+// Returns a cow's urge to look around for her calf or to go to it, if she has one.
+fn seek_calf(animal: Animal, fences: Fences) -> Vector? {
+  :cow(calf) = animal.kind else return none
+  if is_looking_around(calf, fences.paddock) { return animal.heading.perpendicular() }
+  if not animal.misses_calf(fences) { return none }
+  goal = where_to_look(calf, fences.paddock)
+  animal.spot.direction_to(fences.waypoint(animal.spot, goal)) * 1.4
+}
+
 // A cow's calf comes before the rest of the herd.
 fn companionship(animal: Animal, sight: Sight, fences: Fences) -> Vector {
-  if animal.kind is :cow(calf) {
-    if is_looking_around(calf, fences.paddock) { return animal.heading.perpendicular() }
-    if animal.misses_calf(fences) {
-      goal = where_to_look(calf, fences.paddock)
-      return animal.spot.direction_to(fences.waypoint(animal.spot, goal)) * 1.4
-    }
-  }
-
+  if seek_calf(animal, fences) is some(own_urge) { return own_urge }
   follow(animal, sight) + keep_company(animal, sight) + stay_by_mother(animal, sight)
 }
 

@@ -397,7 +397,7 @@ test "with 16 colors, no yellow animal stands on yellow ground" {
 }
 
 test "once the herd has settled, the player is told how many cows are looking for a calf" {
-  var player = Player.new()
+  var player = Player.new(herd: 7)
   _ = player.press("f{right.repeat(14)}")
   _ = player.wait(50)
   _ = player.press(left.repeat(14))
