@@ -229,6 +229,36 @@ fn check_that_she_gets_there(take cattle: List<Animal>, fences: Fences, edit rng
   expect cattle[0].spot.is_within(5000, cattle[1].spot)
 }
 
+fn check_in_thicket(fences: Fences, cow: Spot, last_seen: Spot, calf: Spot) {
+  var rng = random.new(1)
+  for degrees in 0..360 by 5 {
+    heading = direction(F64(degrees).to_radians())
+    mother = Animal { id: 0, spot: cow, heading, kind: :cow(CalfMemory { id: 1, last_seen }) }
+    check_that_she_gets_there(
+      [mother, Animal { id: 1, spot: calf, heading: east, kind: :calf(0) }],
+      fences,
+      edit rng,
+    )
+  }
+}
+
+test "a cow searches behind the thicket if a wing has shut off where she last saw her calf" {
+  var fences = Fences.new(:thicket)
+  fences.move_tip(:north, at(44.0, 0.0), [])
+  check_in_thicket(fences, at(40.0, 4.0), at(54.0, 1.0), at(55.0, 30.0))
+}
+
+test "a cow who's pressed against a wing finds her way around its tip" {
+  var fences = Fences.new(:thicket)
+  fences.move_tip(:north, at(36.0, 4.0), [])
+  check_in_thicket(fences, at(40.436, 4.404), at(54.0, 5.0), at(54.0, 5.0))
+}
+
+// From just off the southeast corner, and from nowhere near it, the way north is straight.
+test "a cow isn't held at a corner by a way that only just clears the thicket and a wing" {
+  check_in_thicket(Fences.new(:thicket), at(52.2, 28.1), at(51.861, 2.843), at(50.5, 13.0))
+}
+
 type CrowdSize = Int where 0 <= it <= 60
 
 test "by any edge and in any crowd, a cow goes to her calf without stalling" (
@@ -242,7 +272,8 @@ test "by any edge and in any crowd, a cow goes to her calf without stalling" (
     (start, calf) = (by_an_edge(fences, edit rng), by_an_edge(fences, edit rng))
     if pen_of(start, fences) != pen_of(calf, fences) { continue }
 
-    memory = CalfMemory { id: 1, last_seen: [start, calf][rng.below(2)] }
+    elsewhere = by_an_edge(fences, edit rng)
+    memory = CalfMemory { id: 1, last_seen: [start, calf, elsewhere][rng.below(3)] }
     var cattle: List<Animal> = [
       Animal { id: 0, spot: start, heading: any_way(edit rng), kind: :cow(memory) },
       Animal { id: 1, spot: calf, heading: any_way(edit rng), kind: :calf(0) },
