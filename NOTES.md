@@ -51,8 +51,8 @@ Each holds in every paddock.
 - A cow who can't see her calf goes by where she last saw it. So one whose calf has just slipped
   behind the brush isn't a `!` at once.
 - In Thicket she turns one circle after each six seconds, and walks on in between. If she has looked
-  around and has come to where she last saw her calf, she goes clockwise around the brush until she
-  sees it, and is a `!` meanwhile.
+  around, and has come to where she last saw her calf or has no way there, she goes clockwise around
+  the brush until she sees it, and is a `!` meanwhile.
 - A rider turns her back like any animal, and can hold her off while he stays. She keeps trying.
 - A calf drifts toward its mother when it sees her within 12 m.
 - A circling animal can't be steered, and a circling cow doesn't seek her calf until she settles.

@@ -6,8 +6,8 @@ import ./paddock { Obstacle, Paddock }
 
 const max_wing_length = 24 * meter
 
-// A cow aims this many meters clear of a corner of water or brush. It's little, since a wing may
-// pass close by.
+// On her way around water or brush, a cow aims this many meters clear of each corner and each
+// wing's tip. It's little, since the one may be close to the other.
 const corner_room = 0.1
 
 pub type Wing = north | south
@@ -87,12 +87,7 @@ pub fn Fences.allow(self, from: Spot, to: Spot) -> Bool {
 // Returns where to head for next, to reach `goal` by way of the gate and around what's in
 // the way.
 pub fn Fences.waypoint(self, from: Spot, goal: Spot) -> Spot {
-  target = if from.is_beyond_gate() == goal.is_beyond_gate() {
-    goal
-  } else {
-    way_through_gate(from, @paddock)
-  }
-
+  target = @target(from, goal)
   if @paddock.obstacle is some(obstacle) and @way_around(obstacle.area, from, target) is some(way) {
     return way
   }
@@ -106,8 +101,26 @@ pub fn Fences.waypoint(self, from: Spot, goal: Spot) -> Spot {
   target
 }
 
+// Whether a way to `goal` can be found, around this area and the wings.
+pub fn Fences.has_way(self, area: Rectangle, from: Spot, goal: Spot) -> Bool {
+  @way_around(area, from, @target(from, goal)) is not none
+}
+
+// Returns `goal`, or the gate if that has to come first.
+fn Fences.target(self, from: Spot, goal: Spot) -> Spot {
+  if from.is_beyond_gate() == goal.is_beyond_gate() { return goal }
+  way_through_gate(from, @paddock)
+}
+
 fn Fences.past_tip(self, wing: Wing) -> Spot {
   @tip(wing).moved(@gatepost(wing).direction_to(@tip(wing)) * 1.5)
+}
+
+// Returns a spot just past the tip on each side. One that's in line with the wing wouldn't do,
+// since rounding can hide it from a cow who's pressed against the wing.
+fn Fences.beside_tip(self, wing: Wing) -> List<Spot> {
+  out = @gatepost(wing).direction_to(@tip(wing)) * corner_room
+  [@tip(wing).moved(out + out.perpendicular()), @tip(wing).moved(out - out.perpendicular())]
 }
 
 // Returns the end of the first leg of the shortest way to `target`, if there's a way. The wings and
@@ -117,7 +130,7 @@ fn Fences.way_around(self, area: Rectangle, from: Spot, target: Spot) -> Spot? {
 
   // This works back from the target, and takes the turning point that's nearest to it each time.
   turns = Corner.all.map(corner => area.outside(corner, corner_room))
-    + Wing.all.map(wing => @past_tip(wing))
+    + Wing.all.flat_map(wing => @beside_tip(wing))
   var open = turns.map(spot => (spot, @leg(spot, target)))
   var way: Spot? = none, shortest = F64.infinity()
   while open.find_min_by(turn => turn.1) is some(nearest) {

@@ -226,15 +226,16 @@ fn watch_calf(edit animal: Animal, sight: Sight, fences: Fences) {
   })
 }
 
-// If a cow has looked around, and has come to where she last saw her calf, it must be behind the
-// thicket. So she goes around that, from the nearest corner.
+// If a cow has looked around, and has come to where she last saw her calf or has no way there, it
+// must be behind the thicket. So she goes around that, from the nearest corner.
 fn next_search(cow: Animal, calf: CalfMemory, fences: Fences) -> Corner? {
   cover = try fences.paddock.cover()
   if calf.search is some(corner) {
     return if cover.is_off(corner, cow.spot) { corner.next() } else { corner }
   }
 
-  if calf.ticks_unseen < round_ticks or cow.misses_calf(fences) { return none }
+  if calf.ticks_unseen < round_ticks { return none }
+  if cow.misses_calf(fences) and fences.has_way(cover, cow.spot, calf.last_seen) { return none }
   Corner.all.min_by(corner => cover.outside(corner, 0.0).distance_to(calf.last_seen))
 }
 
