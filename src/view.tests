@@ -188,6 +188,42 @@ fn Player.tip_after(edit self, wing: Wing, keys: Str) -> Spot {
   @app.drive.fences.tip(wing)
 }
 
+// Returns the field's cells in one column, from north to south.
+fn Player.field_column(edit self, x: Int) -> List<Char> {
+  frame = @frame()
+  cells_of(frame)[1..frame.rows - 2].map(row => row[x * frame.columns / 80].0)
+}
+
+fn is_open_ground(glyph: Char) -> Bool { glyph is ' ' | ',' | '\'' | '"' }
+
+// Returns how many rows there are between a wing's number and its own edge of the field. They have
+// to be open ground.
+fn Player.gap_after(edit self, wing: Wing, keys: Str) -> Int {
+  column = @field_column(@tip_after(wing, keys).x / 1000)
+  from_edge = if wing is :north { column } else { column.reversed() }
+  rows = from_edge.find(['4', '5'][Int(wing)]) else panic("the number doesn't show")
+  expect from_edge[..rows].all(is_open_ground)
+  rows
+}
+
+test "a gap of 2 m between a tip and the boundary shows, and a shut one doesn't" {
+  var player = Player.at_start(each((80, 24), (80, 25), (120, 40)))
+  expect player.gap_after(:north, "\r 4{up.repeat(6)}{left.repeat(4)}") == 1
+  expect player.gap_after(:south, "5{down.repeat(6)}{left.repeat(4)}") == 1
+  expect player.app.drive.fences.tip(:south) == at(44.0, 40.0)
+  expect player.gap_after(:south, down) == 0
+  expect player.gap_after(:south, up) == 1
+  expect player.gap_after(:north, "4{up}") == 0
+}
+
+test "in Corner the south wing's gap shows from the start, and again after x" {
+  var player = Player.new(:corner)
+  expect player.gap_after(:south, " ") == 1
+  expect player.gap_after(:south, "5{down}") == 0
+  expect player.gap_after(:south, "x") == 1
+  expect player.app.drive.fences.tip(:south) == at(52.0, 40.0)
+}
+
 test "x puts back only the chosen wing, and the arrows go on from there" {
   var player = Player.new()
   expect player.tip_after(:north, " 4{up.repeat(6)}{left.repeat(4)}") == at(44.0, 2.0)
