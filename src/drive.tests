@@ -1,4 +1,7 @@
+import ./animal { Animal }
 import ./field { Spot, direction, meter }
+
+pub fn set_down(edit drive: Drive, animal: Animal) { herd.set_down(edit drive.herd, animal) }
 
 // A player who fans the riders out behind the herd, each on a beat across the line to the gate, and
 // `gap` meters from the hindmost animal before him.

@@ -1,6 +1,9 @@
 import ./animal { Mood }
 import ./paddock { Paddock }
 
+// Puts this animal in the place of the one with its number.
+pub fn set_down(edit herd: Herd, animal: Animal) { herd.cattle[animal.id] = animal }
+
 test "a new herd is two hundred head, all on the near side" (seed: Int) {
   var rng = random.new(seed)
   herd = Herd.new(edit rng)

@@ -1,4 +1,5 @@
 import ./animal { Kind }
+import ./drive { set_down }
 import ./paddock { Paddock }
 import ./terminals { as_shown, cells_of, hue, is_green }
 
@@ -189,6 +190,72 @@ test "only a rider's number can hide an animal that's still to be driven" (
   }
 
   _ = check_wing_tips(drive, columns, rows)
+}
+
+// Returns a day whose cattle are out of every wing's way.
+fn with_clear_ground(paddock: Paddock) -> Drive {
+  var drive = Drive.new(1, paddock)
+  for id in 0..200 {
+    set_down(edit drive, Animal { id, spot: field.at(70.0, 21.0), heading: field.direction(0.0) })
+  }
+
+  drive
+}
+
+// Checks what's drawn of a wing, on a terminal of 80 by 24 or more.
+fn check_wing(drive: Drive, wing: Wing, columns: Int, rows: Int) {
+  glyphs = drawn(drive, columns, rows).text().lines().map(line => line.char_list())
+  number = ['4', '5'][Int(wing)]
+  row = glyphs.find_where(line => line.has(number)) else panic("the number doesn't show")
+
+  // The edge of the field has a part of the wing just when its tip is there.
+  edge = [0, rows - 1][Int(wing)]
+  is_shut = drive.fences.tip(wing).y is 0 | 41_999
+  expect (row == edge) == is_shut
+  expect is_shut or not glyphs[edge].any(glyph => is_one_of(glyph, rails))
+}
+
+const rails = "─\u{2572}│\u{2571}"
+
+// Checks the wing after this move, unless it's refused. The south edge stops a tip a millimeter
+// short, so moves from there end at other places than moves from the start do.
+fn check_moved_wing(take drive: Drive, wing: Wing, move: Move, columns: Int, rows: Int) {
+  if move.is_from_edge {
+    drive.move_wing(wing, 0, if wing is :north { -40 } else { 40 }) catch _ { return }
+  }
+
+  drive.move_wing(wing, i8(2 * move.east), i8(2 * move.south)) catch _ { return }
+  check_wing(drive, wing, columns, rows)
+}
+
+type PressesEast = Int where -9 <= it <= 3
+type PressesSouth = Int where -10 <= it <= 10
+data Move { is_from_edge: Bool, east: PressesEast, south: PressesSouth }
+
+test "on 80 by 24, a wing is drawn truly wherever the keys can put it" {
+  set_time_limit(120s)
+  (drive, wing) = (with_clear_ground(each(Paddock.all)), each(Wing.all))
+  for is_from_edge in [false, true] {
+    for east in -9..=3 {
+      for south in -10..=10 {
+        check_moved_wing(drive, wing, Move { is_from_edge, east, south }, 80, 21)
+      }
+    }
+  }
+}
+
+type WideColumns = Int where 80 <= it <= 200
+type TallRows = Int where 21 <= it <= 70
+
+test "on a larger terminal too, a wing is drawn truly" (
+  paddock: Paddock,
+  moves: [(Wing, Move); 8],
+  columns: WideColumns,
+  rows: TallRows,
+) {
+  set_time_limit(120s)
+  drive = with_clear_ground(paddock)
+  for (wing, move) in moves { check_moved_wing(drive, wing, move, columns, rows) }
 }
 
 test "the number of a rolled-up wing gives way to the cattle that pass, on the fence too" {
