@@ -31,6 +31,7 @@ Each holds in every paddock.
     looking, scores under 1,000 there.
 14. A wing that's been put back stands exactly as it did when the day began.
 15. `x` on a wing leaves the other wing, the posts, the beats and the clock as they were.
+16. On 80 by 24 or more, a wing looks shut at the boundary just when it is.
 
 ## Other rules
 - The field, the fence, the riders' first posts and each numbered herd are the same in every

@@ -71,7 +71,7 @@ pub fn draw(edit frame: Frame, drive: Drive, chosen: [Gaucho], palette: ColorSup
   for gaucho in Gaucho.all { ground.draw_beat(edit frame, drive, gaucho) }
   for wing in Wing.all { ground.draw_wing(edit frame, wing) }
   for wing in Wing.all {
-    ground.badge(edit frame, drive.fences.tip(wing), Int(wing) + 4, timber)
+    badge(edit frame, ground.tip_cell(wing), Int(wing) + 4, timber)
   }
 
   for animal in drive.herd.cattle { ground.draw_animal(edit frame, animal) }
@@ -83,7 +83,8 @@ pub fn draw(edit frame: Frame, drive: Drive, chosen: [Gaucho], palette: ColorSup
 
   ground.draw_fence(edit frame)
   for gaucho in Gaucho.all {
-    ground.badge(edit frame, drive.riders[Int(gaucho)].spot, Int(gaucho) + 1, poncho(gaucho))
+    cell = ground.cell_of(drive.riders[Int(gaucho)].spot)
+    badge(edit frame, cell, Int(gaucho) + 1, poncho(gaucho))
   }
 }
 
@@ -197,8 +198,7 @@ fn Ground.mark_animal(self, edit frame: Frame, spot: Spot, glyph: Str, coat: Sty
 }
 
 // A badge shows the key that chooses a rider or a wing.
-fn Ground.badge(self, edit frame: Frame, spot: Spot, key: Int, background: Color) {
-  cell = @cell_of(spot)
+fn badge(edit frame: Frame, cell: Cell, key: Int, background: Color) {
   frame.put(cell.column, cell.row, "{key}", Style { color: ink, background, bold: true })
 }
 
@@ -212,9 +212,17 @@ fn line(from: Cell, to: Cell) -> List<Cell> {
   })
 }
 
+// A tip that's on the line between two rows is drawn in the one that its wing runs through, so
+// that it doesn't cover the open ground beyond it.
+fn Ground.tip_cell(self, wing: Wing) -> Cell {
+  tip = @fences.tip(wing)
+  runs_north = wing is :south and tip.y > @fences.gatepost(wing).y
+  @cell_of(Spot { x: tip.x, y: if runs_north { tip.y - 1 } else { tip.y } })
+}
+
 fn Ground.wing_cells(self, wing: Wing) -> List<Cell> {
   (tip, post) = (@fences.tip(wing), @fences.gatepost(wing))
-  var cells = line(@cell_of(tip), @cell_of(post))
+  var cells = line(@tip_cell(wing), @cell_of(post))
 
   // Rounding can lay the line on water or brush. There it's drawn just where the wing is.
   for step in 0..cells.size {
@@ -226,9 +234,7 @@ fn Ground.wing_cells(self, wing: Wing) -> List<Cell> {
   cells
 }
 
-fn Ground.is_wing_tip(self, cell: Cell) -> Bool {
-  Wing.all.any(wing => @cell_of(@fences.tip(wing)) == cell)
-}
+fn Ground.is_wing_tip(self, cell: Cell) -> Bool { Wing.all.any(wing => @tip_cell(wing) == cell) }
 
 // Water and brush are drawn with the grass, so that they hide nothing.
 fn Ground.draw_grass(self, edit frame: Frame) {

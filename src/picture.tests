@@ -149,11 +149,11 @@ fn Drive.run_wings_out(edit self, north: Spread, south: Spread) {
 // The tip of each wing shows an animal, in reverse, if there's one in its cell, and else a number.
 // Returns the wings that have an animal there.
 fn check_wing_tips(drive: Drive, columns: Columns, rows: Rows) -> List<Wing> {
-  ground = Ground { columns, rows, lateness: 0.0, chosen_riders: [] }
+  ground = Ground { columns, rows, lateness: 0.0, chosen_riders: [], fences: drive.fences }
   frame = drawn(drive, columns, rows)
   var occupied = List<Wing>()
   for wing in Wing.all {
-    tip = ground.cell_of(drive.fences.tip(wing))
+    tip = ground.tip_cell(wing)
     if drive.riders.any(rider => ground.cell_of(rider.spot) == tip) { continue }
 
     glyph = frame.text().lines()[tip.row].char_list()[tip.column]
