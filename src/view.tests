@@ -224,6 +224,20 @@ test "in Corner the south wing's gap shows from the start, and again after x" {
   expect player.app.drive.fences.tip(:south) == at(52.0, 40.0)
 }
 
+// Returns what's drawn down the fence between the gateposts, with a space for open ground.
+fn Player.gateway(edit self) -> Text {
+  fence = @field_column(58).map(glyph => if is_open_ground(glyph) { " " } else { "{glyph}" })
+  fence.join("").split_text("█").get(1) else panic("there's no gatepost")
+}
+
+test "the gate looks open only where the wings leave it open" {
+  var player = Player.new()
+  expect player.tip_after(:north, " 4{right.repeat(3)}{down.repeat(3)}") == at(58.0, 20.0)
+  expect player.gateway() == "4  "
+  expect player.tip_after(:south, "5{right.repeat(3)}{up.repeat(3)}") == at(58.0, 22.0)
+  expect player.gateway() == "4 5"
+}
+
 test "x puts back only the chosen wing, and the arrows go on from there" {
   var player = Player.new()
   expect player.tip_after(:north, " 4{up.repeat(6)}{left.repeat(4)}") == at(44.0, 2.0)
