@@ -213,6 +213,30 @@ fn check_wing(drive: Drive, wing: Wing, columns: Int, rows: Int) {
   is_shut = drive.fences.tip(wing).y is 0 | 41_999
   expect (row == edge) == is_shut
   expect is_shut or not glyphs[edge].any(glyph => is_one_of(glyph, rails))
+
+  // Timber leads from its number to its own gatepost, which the number may be on.
+  column = glyphs[row].find(number) else panic("it's in this row")
+  post = drive.fences.gatepost(wing)
+  post_y = if wing is :north { post.y - 1 } else { post.y }
+  post_cell = Cell { column: 58 * columns / 80, row: post_y * rows / 42_000 }
+  expect glyphs[post_cell.row][post_cell.column] is '█' | '4' | '5'
+  expect joined_to(Cell { column, row }, glyphs).has(post_cell)
+}
+
+// Returns the cells of timber that are joined to this one, side to side or corner to corner.
+fn joined_to(start: Cell, glyphs: [List<Char>]) -> List<Cell> {
+  var found: List<Cell> = [start], done = 0
+  while found.get(done) is some(cell) {
+    done += 1
+    for row in cell.row - 1..=cell.row + 1 {
+      for column in cell.column - 1..=cell.column + 1 {
+        glyph = glyphs.get(row)?.get(column) else continue
+        if is_one_of(glyph, rails + "╫█") { found.push_unique(Cell { column, row }) }
+      }
+    }
+  }
+
+  found
 }
 
 const rails = "─\u{2572}│\u{2571}"
