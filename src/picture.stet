@@ -212,17 +212,22 @@ fn line(from: Cell, to: Cell) -> List<Cell> {
   })
 }
 
-// A tip that's on the line between two rows is drawn in the one that its wing runs through, so
-// that it doesn't cover the open ground beyond it.
+// A gatepost that's on the line between two rows is drawn in the one outside the gate.
+fn Ground.drawn_post(self, wing: Wing) -> Spot {
+  post = @fences.gatepost(wing)
+  if wing is :north { Spot { x: post.x, y: post.y - 1 } } else { post }
+}
+
+// A tip that's on the line between two rows is drawn in the one toward its gatepost, so that it
+// doesn't cover the open ground beyond it.
 fn Ground.tip_cell(self, wing: Wing) -> Cell {
   tip = @fences.tip(wing)
-  runs_north = wing is :south and tip.y > @fences.gatepost(wing).y
-  @cell_of(Spot { x: tip.x, y: if runs_north { tip.y - 1 } else { tip.y } })
+  @cell_of(Spot { x: tip.x, y: tip.y + (@drawn_post(wing).y - tip.y).sign() })
 }
 
 fn Ground.wing_cells(self, wing: Wing) -> List<Cell> {
   (tip, post) = (@fences.tip(wing), @fences.gatepost(wing))
-  var cells = line(@tip_cell(wing), @cell_of(post))
+  var cells = line(@tip_cell(wing), @cell_of(@drawn_post(wing)))
 
   // Rounding can lay the line on water or brush. There it's drawn just where the wing is.
   for step in 0..cells.size {
@@ -264,8 +269,8 @@ fn Ground.draw_grass(self, edit frame: Frame) {
 
 // This leaves a wing's tip alone, where there's already its number or an animal.
 fn Ground.draw_fence(self, edit frame: Frame) {
-  north = @cell_of(Spot { x: fence_x, y: @fences.paddock.gate_north - 1 }).row
-  south = @cell_of(@fences.gatepost(:south)).row
+  north = @cell_of(@drawn_post(:north)).row
+  south = @cell_of(@drawn_post(:south)).row
   for row in 0..@rows {
     cell = Cell { column: @fence_column(), row }
     if north < row < south or @is_wing_tip(cell) { continue }
