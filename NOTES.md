@@ -63,6 +63,8 @@ Each holds in every paddock.
 - Cattle steer away from each other but don't collide, so in a pressed herd several share one cell
   of the screen. But a cow who's looking around or going to her calf doesn't give way to them, or
   balk at the gate, unless a rider is pressing her.
+- A wing is drawn unbroken from its gatepost to its number. A tip that's on the line between two
+  rows is drawn in the one toward its gatepost.
 - An animal that shares a cell with a wing is drawn in reverse. At the wing's tip, even on the
   fence, it takes the place of the number until it leaves. Elsewhere the fence hides an animal
   that's just beyond it.

@@ -227,7 +227,8 @@ fn Ground.tip_cell(self, wing: Wing) -> Cell {
 
 fn Ground.wing_cells(self, wing: Wing) -> List<Cell> {
   (tip, post) = (@fences.tip(wing), @fences.gatepost(wing))
-  var cells = line(@tip_cell(wing), @cell_of(@drawn_post(wing)))
+  end = @cell_of(@drawn_post(wing))
+  var cells = line(@tip_cell(wing), end)
 
   // Rounding can lay the line on water or brush. There it's drawn just where the wing is.
   for step in 0..cells.size {
@@ -236,7 +237,9 @@ fn Ground.wing_cells(self, wing: Wing) -> List<Cell> {
     }
   }
 
-  cells
+  // That can leave a hole, so each cell is joined to the next.
+  cells.push(end)
+  List.filled_by(cells.size - 1, step => line(cells[step], cells[step + 1])).join([])
 }
 
 fn Ground.is_wing_tip(self, cell: Cell) -> Bool { Wing.all.any(wing => @tip_cell(wing) == cell) }

@@ -269,7 +269,7 @@ test "on 80 by 24, a wing is drawn truly wherever the keys can put it" {
 }
 
 test "a wing that's drawn clear of the lagoon's corner is still unbroken" {
-  (east, south, columns, rows) = each((-16, -4, 120, 26), (-16, -2, 120, 39), (-10, 0, 121, 39))
+  (east, south, columns, rows) = each((-16, -4, 120, 26), (-16, -2, 120, 39), (-14, -2, 121, 57))
   var drive = with_clear_ground(:lagoon)
   drive.move_wing(:north, i8(east), i8(south))
   check_wing(drive, :north, columns, rows)
