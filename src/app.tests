@@ -1,4 +1,7 @@
+import ./animal { Animal }
 import ./field { Spot, at }
+
+pub fn set_down(edit app: App, animal: Animal) { drive.set_down(edit app.drive, animal) }
 
 table Way | east: i8 | south: i8 {
   up      | 0        | -2

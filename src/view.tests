@@ -1,4 +1,6 @@
 // A Session runs the view with no terminal.
+import ./animal { Animal, CalfMemory }
+import ./app { set_down }
 import ./drive { Gaucho }
 import ./fences { Wing }
 import ./field { Spot, at, direction }
@@ -457,6 +459,55 @@ test "once the herd has settled, the player is told how many cows are looking fo
 
   parted = player.app.drive.herd.cattle.count(cow => cow.misses_calf(player.app.drive.fences))
   expect parted > 1 and player.press("").contains(" {parted} cows are looking for a calf.")
+}
+
+// Returns the status line after these keys.
+fn Player.status(edit self, keys: Str = "") -> Text { @press(keys).lines()[22].trim() }
+
+const penned_news = "penned behind a wing. Move its tip off the boundary."
+
+// Sets a calf down behind the north wing, and its mother, who has just seen it, beyond the gate.
+fn Player.part_a_pair(edit self) {
+  calf = @app.drive.herd.cattle.first_where(calf => calf.kind is :calf(_)) else panic("no calf")
+  :calf(id) = calf.kind else panic("it's a calf")
+  memory = CalfMemory { id: calf.id, last_seen: at(56.0, 4.0) }
+  set_down(edit @app, Animal { ..calf, spot: at(56.0, 4.0) })
+  set_down(edit @app, Animal {
+    id,
+    spot: at(62.0, 21.0),
+    heading: calf.heading,
+    kind: :cow(memory),
+  })
+}
+
+test "the status line counts the cattle that are penned behind both wings" {
+  var player = Player.new()
+  expect player.status(" 4{up.repeat(7)}").contains("The herd is grazing.")
+  expect player.app.drive.fences.tip(:north) == at(52.0, 0.0)
+  player.part_a_pair()
+  expect player.status().contains(" 1 {penned_news} ") and player.status().ends_with("PAUSED")
+
+  expect player.tip_after(:south, "5{down.repeat(7)}") == at(52.0, 41.999)
+  steers = player.app.drive.herd.cattle.filter(animal => animal.kind is :steer)
+  for i, spot in [at(56.0, 38.0), at(57.0, 36.0), at(52.0, 38.0)] {
+    set_down(edit player.app, Animal { ..steers[i], spot })
+  }
+
+  expect player.status().contains(" 3 {penned_news}")
+  expect player.status(up).contains(" 1 {penned_news}")
+  expect player.status("4{down}").contains("1 cow is looking for a calf.")
+}
+
+test "a refusal, circling and uneasy cattle are told of before penned ones" {
+  var player = Player.new()
+  _ = player.press(" 4{up.repeat(7)}")
+  player.part_a_pair()
+  expect player.status("1wwww").contains(edge_notice)
+  expect player.status("s").contains(" 1 {penned_news}")
+
+  (stress, news) = each((0.3, "1 uneasy."), (0.7, "1 circling!"))
+  set_down(edit player.app, Animal { ..player.app.drive.herd.cattle[199], stress })
+  expect player.status().contains(news)
 }
 
 test "the game opens with its help, and the day waits for it" {
