@@ -1,11 +1,12 @@
 // A Session runs the view with no terminal.
+import random
 import ./animal { Animal, CalfMemory }
 import ./app { set_down }
 import ./drive { Gaucho }
 import ./fences { Wing }
 import ./field { Spot, at, direction }
 import ./paddock { Paddock }
-import ./stalls { Watch }
+import ./stalls { Watch, pen_of }
 import ./terminals { as_shown, cells_of, hue }
 
 const up = "\x1b[A"
@@ -496,6 +497,39 @@ test "the status line counts the cattle that are penned behind both wings" {
   expect player.status().contains(" 3 {penned_news}")
   expect player.status(up).contains(" 1 {penned_news}")
   expect player.status("4{down}").contains("1 cow is looking for a calf.")
+}
+
+type PressesWest = Int where 0 <= it <= 9
+type PressesBack = Int where 0 <= it <= 1
+
+test "wherever the wings and the cattle are, the count of those that are penned is exact" (
+  paddock: Paddock,
+  tips: [(PressesWest, PressesBack); 2],
+  seed: Int,
+) {
+  var player = Player.new(paddock), rng = random.new(seed)
+  for i, (west, back) in tips {
+    (out, inward) = [(up, down), (down, up)][i]
+    _ = player.press(
+      "{i + 4}{right.repeat(3)}{out.repeat(9)}{left.repeat(west)}{inward.repeat(back)}"
+    )
+  }
+
+  fences = player.app.drive.fences
+  for animal in copy player.app.drive.herd.cattle {
+    x = [57_999, 58_001, 34_000 + rng.below(26_000), 50_000 + rng.below(8000)][rng.below(4)]
+    spot = Spot { x, y: [0, 41_999, rng.below(42_000), rng.below(42_000)][rng.below(4)] }
+    if fences.allow(spot, spot) { set_down(edit player.app, Animal { ..animal, spot }) }
+  }
+
+  // Moving a rider's post clears any notice.
+  news = player.status("1{up}")
+  penned = player.app.drive.herd.cattle.count(animal => pen_of(animal.spot, fences) is not none)
+  if penned > 0 {
+    expect news.contains(" {penned} {penned_news}")
+  } else {
+    expect not news.contains("penned")
+  }
 }
 
 test "a refusal, circling and uneasy cattle are told of before penned ones" {
