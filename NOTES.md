@@ -32,6 +32,8 @@ Each holds in every paddock.
 14. A wing that's been put back stands exactly as it did when the day began.
 15. `x` on a wing leaves the other wing, the posts, the beats and the clock as they were.
 16. On 80 by 24 or more, a wing looks shut at the boundary just when it is.
+17. The status line's count of penned cattle is exact. An animal is penned when it's in the near
+    paddock, between the fence and a wing whose tip is at the boundary.
 
 ## Other rules
 - The field, the fence, the riders' first posts and each numbered herd are the same in every
@@ -92,6 +94,9 @@ Each holds in every paddock.
   stop it, since it's put down clear of them.
 - Water and brush look unlike each other, the grass and every animal, even without color. They hide
   no animal, rider, post or beat. A ring's dots are drawn over them.
+- While any cattle are penned, the status line says "N penned behind a wing. Move its tip off the
+  boundary.", where N counts both wings. A refusal, circling and uneasy cattle come before that, and
+  cows looking for calves come after.
 - The day ends as soon as all two hundred are through. Each paddock has its own best score, from
   finished days only, which lasts until the program ends. A finished day of 0 points is a best too.
 - The day stands still while `p` lists the paddocks. Choosing one starts a fresh day with the same

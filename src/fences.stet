@@ -84,6 +84,16 @@ pub fn Fences.allow(self, from: Spot, to: Spot) -> Bool {
   Wing.all.all(wing => not segments_meet(from, to, @gatepost(wing), @tip(wing)))
 }
 
+// Whether this spot is in the near paddock, between the fence and a wing that's run to the
+// boundary.
+pub fn Fences.is_penned(self, spot: Spot) -> Bool {
+  not spot.is_beyond_gate() and Wing.all.any(wing => {
+    tip = @tip(wing)
+    corner = Spot { x: fence_x, y: tip.y }
+    tip.is_on_boundary() and is_in_triangle(spot, @gatepost(wing), tip, corner)
+  })
+}
+
 // Returns where to head for next, to reach `goal` by way of the gate and around what's in
 // the way.
 pub fn Fences.waypoint(self, from: Spot, goal: Spot) -> Spot {

@@ -100,6 +100,7 @@ fn latest_news(app: App) -> (Text, Color) {
   cattle = app.drive.herd.cattle
   circling = cattle.count(animal => animal.mood() is :circling)
   uneasy = cattle.count(animal => animal.mood() is :uneasy)
+  penned = cattle.count(animal => app.drive.fences.is_penned(animal.spot))
   searching = cattle.count(animal => animal.seeks_calf(app.drive.fences))
   walking = cattle.count(animal => animal.speed > 0.4)
   if not app.notice.is_empty() { return (app.notice, picture.calm_color) }
@@ -109,6 +110,10 @@ fn latest_news(app: App) -> (Text, Color) {
 
   if uneasy > 0 {
     return ("{uneasy} uneasy. Give them more room.", picture.uneasy_color)
+  }
+
+  if penned > 0 {
+    return ("{penned} penned behind a wing. Move its tip off the boundary.", picture.timber)
   }
 
   if searching > 0 {
