@@ -179,6 +179,14 @@ test "a wing can't be laid on the corner of the lagoon" {
   expect player.app.drive.fences.tip(:north) == at(44.0, 14.0)
 }
 
+test "a refusal that's repeated is explained for three seconds more" {
+  var player = Player.new(:lagoon)
+  notice = "The wing can't cross the lagoon."
+  expect player.press(" 4{left.repeat(5)}").contains(notice) and player.wait(29).contains(notice)
+  expect player.press(left).contains(notice) and player.wait(29).contains(notice)
+  expect player.wait(2).contains("The herd is grazing.")
+}
+
 test "a wing can't be laid on the corner of the thicket" {
   var player = Player.new(:thicket)
   expect player.press(" 5{down}").contains("The wing can't cross the thicket.")
