@@ -187,6 +187,38 @@ test "a refusal that's repeated is explained for three seconds more" {
   expect player.wait(2).contains("The herd is grazing.")
 }
 
+// Each leaves the paused day in Thicket as it found it, so it brings the same notice every time.
+// That's "" if it clears any notice.
+table Order  | keys: Str    | notice: Str? {
+  south_wing | "5\x1b[B"    | "The wing can't cross the thicket."
+  beat       | "1wwwwx"     | "The beat is at the edge of the paddock."
+  put_back   | "5x"         | ""
+  choose     | "2"          | none
+  start_over | "qr 5\x1b[B" | "The wing can't cross the thicket."
+}
+
+table Pause | tenths: Int {
+  brief     | 1
+  half      | 15
+  nearly    | 29
+  whole     | 30
+}
+
+test "whatever came before, each refusal is explained for three seconds or until the next order" (
+  steps: [(Order, Pause); 16],
+) {
+  var player = Player.new(:thicket), notice = "", age = 0
+  _ = player.press(" ")
+  for (order, pause) in steps {
+    if order.notice is some(latest) { (notice, age) = (latest, 0) }
+    _ = player.press(order.keys)
+    age += pause.tenths
+    player.session.advance(100ms * pause.tenths)
+    is_shown = age < 30 and not notice.is_empty()
+    expect player.status().contains(if is_shown { notice } else { "The herd is grazing." })
+  }
+}
+
 test "a wing can't be laid on the corner of the thicket" {
   var player = Player.new(:thicket)
   expect player.press(" 5{down}").contains("The wing can't cross the thicket.")
