@@ -83,6 +83,8 @@ Each holds in every paddock.
   at its longest, the status line tells of the edge.
 - A wing is straight and at most 24 m long, stays in the near paddock, and doesn't pass the middle
   of its gate. Its tip starts 6 m west of its post and 4 m out from the gate.
+- Each refused press shows its notice for three seconds by the player's watch, unless a later order
+  clears or replaces it.
 - A move that would make a wing touch water or brush brings "The wing can't cross the lagoon." or
   "The wing can't cross the thicket." That comes after the other refusals, but before cattle in the
   way.

@@ -18,6 +18,7 @@ pub type App {
   pub is_paused: Bool = false,
   pub is_fast: Bool = false,
   pub notice: Text = "",                 // why the last order was refused
+  pub readonly refusals: Size = 0,       // so far, which tells a repeated one from the last
   earlier_bests: [Int?; 4] = [none; 4],  // in the order of `Paddock`
 }
 
@@ -105,7 +106,7 @@ pub fn App.move_choice(edit self, east: i8, south: i8) {
   @notice.clear()
   for gaucho in @chosen_riders() { @drive.riders[Int(gaucho)].move_post(east, south) }
   if @choice is :wing(wing) {
-    @drive.move_wing(wing, east, south) catch refusal { @notice = explain(refusal) }
+    @drive.move_wing(wing, east, south) catch refusal { @refuse(explain(refusal)) }
   }
 }
 
@@ -115,8 +116,8 @@ pub fn App.stretch_beats(edit self, east: i8, south: i8) {
     @drive.riders[Int(gaucho)].stretch_beat(east, south) catch refusal {
       // If riders refuse for different reasons, the player is told of the edge.
       match refusal {
-        :at_edge => @notice = "The beat is at the edge of the paddock."
-        :too_long => if @notice.is_empty() { @notice = "A beat can't be any longer." }
+        :at_edge => @refuse("The beat is at the edge of the paddock.")
+        :too_long => if @notice.is_empty() { @refuse("A beat can't be any longer.") }
       }
     }
   }
@@ -128,7 +129,7 @@ pub fn App.clear_beats(edit self) {
 
 pub fn App.reset_wing(edit self, wing: Wing) {
   // Only this wing and the notice change: no post, beat or animal, and not the clock or its pace.
-  claim identical(self, App { ..old self, drive: @drive, notice: @notice })
+  claim identical(self, App { ..old self, drive: @drive, notice: @notice, refusals: @refusals })
   claim identical(@drive.herd, old @drive.herd) and @drive.riders == old @drive.riders
   claim @drive.ticks_left == old @drive.ticks_left
   spec before = old @drive.fences
@@ -145,7 +146,12 @@ pub fn App.reset_wing(edit self, wing: Wing) {
   }
 
   @notice.clear()
-  @drive.reset_wing(wing) catch refusal { @notice = explain(refusal) }
+  @drive.reset_wing(wing) catch refusal { @refuse(explain(refusal)) }
+}
+
+fn App.refuse(edit self, why: Str) {
+  @notice = why
+  @refusals += 1
 }
 
 table explain(refusal: Refusal) -> Str {

@@ -40,7 +40,11 @@ pub fn show(edit app: App, palette: ColorSupport) {
   handle_keys(edit app)
   dialogs.show(edit app)
   if app.is_running() and ui.every("tick", 1s / ticks_per_second) { app.advance() }
-  if not app.notice.is_empty() and ui.after(app.notice, notice_time) { app.notice.clear() }
+
+  // Each refusal has a timer of its own, even if its notice is the same as the last.
+  if not app.notice.is_empty() and ui.after("refusal {app.refusals}", notice_time) {
+    app.notice.clear()
+  }
 }
 
 fn handle_keys(edit app: App) {
