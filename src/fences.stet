@@ -87,6 +87,15 @@ pub fn Fences.allow(self, from: Spot, to: Spot) -> Bool {
 // Whether this spot is in the near paddock, between the fence and a wing that's run to the
 // boundary.
 pub fn Fences.is_penned(self, spot: Spot) -> Bool {
+  // It's west of the fence, by no more than the wing is at that distance from the gatepost.
+  spec west = fence_x - spot.x
+  spec north = @paddock.gate_north
+  spec south = @paddock.gate_south
+  spec by_north = @north_tip.y == 0 and west * north <= (fence_x - @north_tip.x) * (north - spot.y)
+  spec by_south = @south_tip.y == 41_999
+    and west * (41_999 - south) <= (fence_x - @south_tip.x) * (spot.y - south)
+  claim result == (west > 0 and (by_north or by_south))
+
   not spot.is_beyond_gate() and Wing.all.any(wing => {
     tip = @tip(wing)
     corner = Spot { x: fence_x, y: tip.y }
