@@ -1,10 +1,7 @@
 # Notes
 
 ## Open questions about the spec
-- Should `x` put a wing back even when cattle stand in its way? The ticket says "in one press and at
-  once", and doesn't speak of cattle. But the wing would pass through them, against rule 2. So for
-  now it stays, and the status line says "There are cattle in the way.", as it does for the arrows.
-  A stray just behind a wide funnel can be such an animal.
+None.
 
 ## Rules that must always hold
 Each holds in every paddock.

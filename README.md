@@ -38,8 +38,9 @@ for it.
 
 To begin in Home, open both wings into a wide funnel. Post the riders in an arc behind the herd,
 each with a beat across its back, and then press `0` and nudge them east a step at a time. Roll a
-wing up to free the strays behind it, and ride along the boundary to get one out of a corner. A beat
-that's squeezed against an edge springs back as its post moves away.
+wing up to free the strays behind it, and ride along the boundary to get one out of a corner. A wing
+that's run to the boundary pens any cattle behind it, and the status line counts them. A beat that's
+squeezed against an edge springs back as its post moves away.
 
 Each head beyond the gate is worth 2 to 10 points, by how calm you kept the herd. Finishing early
 adds a little. Anything over 2,000 is fine work.
@@ -79,6 +80,8 @@ tested.
 - **What's in the way** of a wing, a step or an animal's view is never missed. That the game finds
   nothing there when the way is clear is only tested. So it isn't proved that a wing with a clear
   way will move, or go back.
+- **An animal counts as penned** just when it's in the near paddock, between the fence and a wing
+  whose tip is at the boundary. That the status line adds them up is only tested.
 - **A rider** and his beat stay on the near side of the fence, and the beat reaches at most 14 m
   along each axis. Moving a post never changes its beat's shape: only an edge holds the end back,
   and the beat is as it was once the post is back. That he rides it, and how it's stretched and
@@ -108,6 +111,8 @@ tested.
   No water, brush, wing or wing's number hides an animal, and each animal's mark is true of it. On
   any terminal, no two marks are alike, and a rider's ring shows. The help's marks are the field's.
   With 16 colors, no animal stands on its own hue, and with 256 the pasture is green.
+- On 80 by 24 or more, a wing looks shut at the boundary just when it is, and is drawn unbroken from
+  its gatepost to its number. Each refusal is shown for three seconds.
 
 ## What's checked at run time
 The proofs don't rule out a crash. Indexes and arithmetic that aren't proved safe are checked as the

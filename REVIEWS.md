@@ -118,3 +118,7 @@ as it does after a move that worked.
    days in Thicket, a calm cow with no rider near was still searching after a minute apart. One that
    I followed set out from the southwest corner, with her calf east of the brush. She went by the
    north side, and saw it after about 70 seconds.
+
+## Since those reviews
+All four bugs are fixed, and the owner has settled the three questions, as NOTES.md now says. The
+rule 12 that's named above has been dropped, and another has its number.
