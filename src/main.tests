@@ -37,6 +37,17 @@ test "--herd gives the same herd every time, and another number gives another" {
   expect first_look("6") == first and first_look("7") != first
 }
 
+test "--herd takes any number from 0 to 4294967295" {
+  run_as_written()
+  expect first_look(each("0", "4294967295")).contains("until dusk")
+}
+
+test "any other herd is refused, and the option is named" {
+  Env.arguments = ["--herd", each("abc", "-1", "4294967296")]
+  expect main() == 2
+  expect Log.lines.any(line => line.contains("--herd"))
+}
+
 test "--paddock chooses the paddock, which is Home by default" {
   run_as_written()
   usual = first_look("3")

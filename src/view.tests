@@ -135,6 +135,19 @@ test "a beat can't be stretched past the edge, and the player is told" {
   expect player.beat_after(:fierro, down.repeat(3)) == (at(3.0, 13.0), at(3.0, 7.0))
 }
 
+test "a beat that's too long is refused, and wasd on a wing only clears the notice" {
+  var player = Player.new()
+  expect player.beat_after(:cruz, " 2ddddddd") == (at(3.0, 21.0), at(17.0, 21.0))
+  expect player.status().contains("The herd is grazing.")
+  (riders, fences) = (player.app.drive.riders, player.app.drive.fences)
+  expect player.status("d").contains("A beat can't be any longer.")
+  expect player.status("4").contains("A beat can't be any longer.")
+  for key in ["w", "a", "s", "d"] {
+    expect player.status(key).contains("The herd is grazing.")
+    expect player.app.drive.riders == riders and player.app.drive.fences == fences
+  }
+}
+
 test "the arrows move a wing, and a refusal is explained for a few seconds" {
   var player = Player.new()
   _ = player.press("5{left}{down}")
@@ -163,6 +176,15 @@ test "the arrows can roll a wing right up to its gatepost" {
   expect player.app.drive.fences.tip(:north) == at(58.0, 18.0)
 }
 
+test "a wing runs along the boundary only as far as it reaches" {
+  var player = Player.new()
+  keys = " 5{right.repeat(3)}{down.repeat(7)}{left.repeat(7)}"
+  expect player.tip_after(:south, keys) == at(44.0, 41.999)
+  expect player.status().contains("The herd is grazing.")
+  expect player.tip_after(:south, left) == at(44.0, 41.999)
+  expect player.status().contains("The wing won't reach any further.")
+}
+
 test "in Corner the wings start from its gateposts, and stop at the middle of its gate" {
   var player = Player.new(:corner)
   fences = player.app.drive.fences
@@ -185,6 +207,16 @@ test "a refusal that's repeated is explained for three seconds more" {
   expect player.press(" 4{left.repeat(5)}").contains(notice) and player.wait(29).contains(notice)
   expect player.press(left).contains(notice) and player.wait(29).contains(notice)
   expect player.wait(2).contains("The herd is grazing.")
+}
+
+test "a refusal gets its three seconds even if the last notice went with no frame in between" {
+  var player = Player.new(:thicket)
+  notice = "The wing can't cross the thicket."
+  expect player.status(" 5{down}").contains(notice)
+  (delay, keys) = each((2s, "x{down}"), (3s, "{down}"))
+  player.session.advance(delay)
+  expect player.status(keys).contains(notice) and player.wait(29).contains(notice)
+  expect player.wait(1).contains("The herd is grazing.")
 }
 
 // Each leaves the paused day in Thicket as it found it, so it brings the same notice every time.
@@ -422,6 +454,15 @@ test "space stops the day, and f hurries it" {
   expect player.press(" f").contains("FAST") and player.wait(10).contains("4:56")
 }
 
+test "a pause is shown before a fast pace, and starting over ends both and chooses Cruz" {
+  var player = Player.new()
+  expect player.status(" f").ends_with("PAUSED") and player.status(" ").ends_with("FAST")
+  expect player.tip_after(:south, "5{down.repeat(2)}x") == at(52.0, 28.0)
+  expect player.press(" qr").contains("5:00 until dusk")
+  expect player.status() == "Cruz  The herd is grazing."
+  expect player.wait(10).contains("4:59 until dusk")
+}
+
 test "the player is warned before the herd circles" {
   var player = Player.new()
   _ = player.press("f0{right.repeat(12)}")
@@ -591,6 +632,18 @@ test "the game opens with its help, and the day waits for it" {
   expect not player.press("\r").contains("blind spot") and player.press("?").contains("blind spot")
 }
 
+test "Esc or ? closes the help, and q there asks about leaving in its place" {
+  var player = Player.at_start((80, 24))
+  help = player.press("")
+  day = player.press("\x1b")
+  expect help.contains("blind spot") and not day.contains("╯")
+  expect player.press("?") == help and player.press("?") == day
+
+  leaving = player.press("?q")
+  expect leaving.contains("Leave the herd?") and not leaving.contains("blind spot")
+  expect player.press("n") == day and player.app.is_running()
+}
+
 // With no field behind it, every mark is the help's own.
 fn Player.help_alone(edit self) -> tui.Frame {
   @session.render((edit provider) => with ui.View = edit provider { dialogs.show(edit @app) })
@@ -638,6 +691,47 @@ test "the day waits while q asks, and r starts the same herd over" {
   _ = player.press("q")
   expect player.wait(20).contains("4:59")
   expect player.press("r").contains("5:00") and player.app.drive.herd == Drive.new(1).herd
+}
+
+test "the results of an idle day stay open, and q there quits without asking" {
+  set_time_limit(120s)
+  var player = Player.new()
+  while player.app.is_running() { player.app.advance() }
+  results = player.press("")
+  check_results(results, "Dusk", "Quietly done, but the light didn't wait.", 0, 100, 0)
+  for key in ["\x1b", "\r", "?"] { expect player.press(key) == results }
+  expect not player.session.has_quit()
+  _ = player.press("q")
+  expect player.session.has_quit()
+}
+
+fn check_results(screen: Str, ending: Str, verdict: Str, tally: Int, calm: Int, points: Int) {
+  expect screen.contains("Herd 1: {ending}") and screen.contains(verdict)
+  expect screen.contains("│   {tally} of 200 beyond the gate")
+  expect screen.contains("│   {calm}% calm") and screen.contains("│   {points} points.")
+}
+
+test "the opening and a nudge every 12 seconds bring herd 1 through Home for 2,034 points" {
+  set_time_limit(120s)
+  var player = Player.new()
+  player.open()
+  player.nudge(11, 120)
+  expect player.press("").contains("2:48 until dusk")
+  expect player.status().contains("The herd is walking quietly.")
+
+  player.nudge_until(200)
+  results = player.press("")
+  expect results.contains("0:53 until dusk")
+  check_results(results, "All through", "The cattle think it was their own idea.", 200, 100, 2034)
+}
+
+test "the same keys and pace stampede herd 1 in Lagoon, for 265 points" {
+  set_time_limit(120s)
+  var player = Player.new(:lagoon)
+  player.open()
+  player.nudge_until(200)
+  results = player.press("")
+  check_results(results, "Dusk", "All dust and bellowing. Slow is fast, gaucho.", 85, 14, 265)
 }
 
 test "a day played by the keys ends with its results, and can be played again" {
