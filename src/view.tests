@@ -1,4 +1,3 @@
-// A Session runs the view with no terminal.
 import random
 import ./animal { Animal, CalfMemory }
 import ./app { set_down }
@@ -6,45 +5,9 @@ import ./drive { Gaucho }
 import ./fences { Wing }
 import ./field { Spot, at, direction }
 import ./paddock { Paddock }
+import ./player { Player, down, left, right, up }
 import ./stalls { Watch, pen_of }
 import ./terminals { as_shown, cells_of, hue }
-
-const up = "\x1b[A"
-const down = "\x1b[B"
-const right = "\x1b[C"
-const left = "\x1b[D"
-
-type Player { app: App, session: ui.Session, palette: ColorSupport = :true_color }
-
-fn Player.new(paddock: Paddock = :home, herd: u32 = 1) -> Player {
-  var player = Player.at_start((80, 24), paddock, herd)
-  _ = player.press("\r")
-  player
-}
-
-fn Player.at_start(size: (Int, Int), paddock: Paddock = :home, herd: u32 = 1) -> Player {
-  Player { app: App.new(herd, paddock), session: ui.Session.new(size) }
-}
-
-// Returns the text on the screen after these keys.
-fn Player.press(edit self, keys: Str) -> Text {
-  @session.send_keys(keys)
-  @frame().text()
-}
-
-fn Player.frame(edit self) -> tui.Frame {
-  @session.render((edit provider) => with ui.View = edit provider { show(edit @app, @palette) })
-}
-
-fn Player.wait(edit self, ticks: Int) -> Text {
-  var screen = @press("")
-  for _ in 0..ticks {
-    @session.advance(100ms)
-    screen = @press("")
-  }
-
-  screen
-}
 
 test "the tally, the clock and all the keys fit on a small terminal" {
   var player = Player.new()
@@ -91,13 +54,6 @@ test "0 gives an order to all three riders" {
   var player = Player.new()
   _ = player.press("0{up}")
   expect player.app.drive.riders.map(rider => rider.post.y) == [5000, 19_000, 33_000]
-}
-
-// Returns a rider's post and the end of his beat, after these keys.
-fn Player.beat_after(edit self, gaucho: Gaucho, keys: Str) -> (Spot, Spot) {
-  _ = @press(keys)
-  rider = @app.drive.riders[Int(gaucho)]
-  (rider.post, rider.beat_end())
 }
 
 const edge_notice = "The beat is at the edge of the paddock."
@@ -257,12 +213,6 @@ test "a wing can't be laid on the corner of the thicket" {
   expect player.app.drive.fences.tip(:south) == at(52.0, 16.0)
 }
 
-// Returns a wing's tip after these keys.
-fn Player.tip_after(edit self, wing: Wing, keys: Str) -> Spot {
-  _ = @press(keys)
-  @app.drive.fences.tip(wing)
-}
-
 // Returns the field's cells in one column, from north to south.
 fn Player.field_column(edit self, x: Int) -> List<Char> {
   frame = @frame()
@@ -416,7 +366,7 @@ test "x does nothing behind the day's results" {
   set_time_limit(120s)
   var player = Player.new()
   _ = player.press("4{up}")
-  while player.app.is_running() { player.app.advance() }
+  player.run_to_end()
   expect player.press("").contains("Herd 1: Dusk")
   expect player.tip_after(:north, "x") == at(52.0, 12.0)
 }
@@ -434,15 +384,13 @@ test "x doesn't swing a wing over cattle, says so, and works once they've gone" 
   var player = Player.new()
   player.open()
   expect player.tip_after(:north, "4{right.repeat(4)}0") == at(52.0, 2.0)
-  player.nudge_until(20)
+  while player.app.is_running() and player.app.drive.herd.tally() < 20 { player.nudge() }
   expect player.has_cattle_in_the_way()
   expect player.press("4x").contains("There are cattle in the way.")
   expect player.app.drive.fences.tip(:north) == at(52.0, 2.0)
 
   _ = player.press("0")
-  while player.app.is_running() and player.has_cattle_in_the_way() {
-    player.nudge_until(player.app.drive.herd.tally() + 1)
-  }
+  while player.app.is_running() and player.has_cattle_in_the_way() { player.nudge() }
 
   expect not player.press("4x").contains("cattle in the way")
   expect player.app.drive.fences.tip(:north) == at(52.0, 14.0)
@@ -484,10 +432,7 @@ fn Player.among_circling_cattle(palette: ColorSupport) -> Player {
   var player = Player.new()
   player.palette = palette
   _ = player.press("2{right.repeat(14)}")
-  while player.app.drive.herd.cattle.count(animal => animal.mood() is :circling) < 9 {
-    player.app.advance()
-  }
-
+  player.run_until(drive => drive.herd.cattle.count(animal => animal.mood() is :circling) >= 9)
   player
 }
 
@@ -535,16 +480,11 @@ test "once the herd has settled, the player is told how many cows are looking fo
   _ = player.press("f{right.repeat(14)}")
   _ = player.wait(50)
   _ = player.press(left.repeat(14))
-  while player.app.drive.herd.cattle.any(animal => animal.mood() is not :calm) {
-    player.app.advance()
-  }
+  player.run_until(drive => drive.herd.cattle.all(animal => animal.mood() is :calm))
 
   parted = player.app.drive.herd.cattle.count(cow => cow.misses_calf(player.app.drive.fences))
   expect parted > 1 and player.press("").contains(" {parted} cows are looking for a calf.")
 }
-
-// Returns the status line after these keys.
-fn Player.status(edit self, keys: Str = "") -> Text { @press(keys).lines()[22].trim() }
 
 const penned_news = "penned behind a wing. Move its tip off the boundary."
 
@@ -644,11 +584,6 @@ test "Esc or ? closes the help, and q there asks about leaving in its place" {
   expect player.press("n") == day and player.app.is_running()
 }
 
-// With no field behind it, every mark is the help's own.
-fn Player.help_alone(edit self) -> tui.Frame {
-  @session.render((edit provider) => with ui.View = edit provider { dialogs.show(edit @app) })
-}
-
 test "without color, water and brush show, with a post on them, and the help has the same marks" {
   (paddock, row, in_help) =
     each((Paddock.lagoon, "≈●≈≈", "≈≈ water"), (Paddock.thicket, "#●####", "## brush"))
@@ -696,7 +631,7 @@ test "the day waits while q asks, and r starts the same herd over" {
 test "the results of an idle day stay open, and q there quits without asking" {
   set_time_limit(120s)
   var player = Player.new()
-  while player.app.is_running() { player.app.advance() }
+  player.run_to_end()
   results = player.press("")
   check_results(results, "Dusk", "Quietly done, but the light didn't wait.", 0, 100, 0)
   for key in ["\x1b", "\r", "?"] { expect player.press(key) == results }
@@ -715,11 +650,11 @@ test "the opening and a nudge every 12 seconds bring herd 1 through Home for 2,0
   set_time_limit(120s)
   var player = Player.new()
   player.open()
-  player.nudge(11, 120)
+  for _ in 0..11 { player.nudge() }
   expect player.press("").contains("2:48 until dusk")
   expect player.status().contains("The herd is walking quietly.")
 
-  player.nudge_until(200)
+  while player.app.is_running() { player.nudge() }
   results = player.press("")
   expect results.contains("0:53 until dusk")
   check_results(results, "All through", "The cattle think it was their own idea.", 200, 100, 2034)
@@ -729,7 +664,7 @@ test "the same keys and pace stampede herd 1 in Lagoon, for 265 points" {
   set_time_limit(120s)
   var player = Player.new(:lagoon)
   player.open()
-  player.nudge_until(200)
+  while player.app.is_running() { player.nudge() }
   results = player.press("")
   check_results(results, "Dusk", "All dust and bellowing. Slow is fast, gaucho.", 85, 14, 265)
 }
@@ -739,11 +674,11 @@ test "a day played by the keys ends with its results, and can be played again" {
   var player = Player.new()
   player.open()
   while player.app.is_running() {
-    for _ in 0..100 { player.app.advance() }
+    player.nudge(after: 10s)
     beyond = player.app.drive.herd.cattle.count(animal => animal.spot.x >= 58_000)
     (calm, score) = (player.app.drive.calm(), player.app.drive.score())
     top_line = " {beyond}/200 beyond the gate   {calm}% calm   {score} points"
-    expect player.press(right).starts_with(top_line)
+    expect player.press("").starts_with(top_line)
   }
 
   points = player.app.drive.score()
@@ -754,7 +689,7 @@ test "a day played by the keys ends with its results, and can be played again" {
   expect player.app.drive.herd == Drive.new(1).herd
 
   // An idle day doesn't lower the best score, and nor does a new herd.
-  while player.app.is_running() { player.app.advance() }
+  player.run_to_end()
   results = player.press("")
   expect results.contains("Herd 1: Dusk") and results.contains(" 0 of 200 beyond the gate")
   expect results.contains(" 0 points. Your best so far in Home is {points}")
@@ -763,37 +698,11 @@ test "a day played by the keys ends with its results, and can be played again" {
   expect player.app.drive.herd == Drive.new(7).herd
 }
 
-// Opens the wings and posts the riders as README.md says, and leaves all three chosen.
-fn Player.open(edit self) {
-  _ = @press("4{up.repeat(6)}{left.repeat(4)}5{down.repeat(6)}{left.repeat(4)}")
-  @post_arc()
-}
-
-fn Player.post_arc(edit self) {
-  _ = @press("1{right.repeat(5)}{down.repeat(2)}wwwwddd3{right.repeat(5)}{up.repeat(2)}ssssddd")
-  _ = @press("2{right.repeat(4)}{up.repeat(3)}ssssss0")
-}
-
-// Nudges the chosen riders east every 12 seconds, until that many are through or the day ends.
-fn Player.nudge_until(edit self, tally: Int) {
-  while @app.is_running() and @app.drive.herd.tally() < tally {
-    for _ in 0..120 { @app.advance() }
-    _ = @press(right)
-  }
-}
-
-fn Player.nudge(edit self, times: Int, ticks_apart: Int) {
-  for _ in 0..times {
-    for _ in 0..ticks_apart { @app.advance() }
-    _ = @press(right)
-  }
-}
-
 // Plays out the day, in which no cow may stall, or be free for a minute and not reach her calf.
 fn Player.watch_cows(edit self) {
   var watch = Watch.new()
   while @app.is_running() {
-    @app.advance()
+    @run_for(100ms)
     drive = @app.drive
     riders = drive.riders.map(rider => rider.spot)
     expect watch.find_stall(drive.herd.cattle, riders, drive.fences) == none
@@ -806,8 +715,8 @@ test "no cow stalls in a herd that was pressed against water or brush" {
   (paddock, herd) = each((Paddock.lagoon, 85), (Paddock.lagoon, 72), (Paddock.thicket, 13))
   var player = Player.new(paddock, u32(herd))
   player.open()
-  player.nudge(14, 120)
-  for _ in 0..120 { player.app.advance() }
+  for _ in 0..14 { player.nudge() }
+  player.run_for(12s)
   expect player.press(left.repeat(30)).contains("2:00 until dusk")
   player.watch_cows()
 }
@@ -817,16 +726,10 @@ test "no cow stalls in a herd that was pressed against the fence" {
   var player = Player.new(:corner, 9017)
   _ = player.press("4{down.repeat(2)}{left.repeat(3)}5{up.repeat(2)}{left.repeat(3)}")
   player.post_arc()
-  player.nudge(20, 80)
-  for _ in 0..40 { player.app.advance() }
+  for _ in 0..20 { player.nudge(after: 8s) }
+  player.run_for(4s)
   _ = player.press("x{left.repeat(30)}")
   player.watch_cows()
-}
-
-fn Player.is_starting(self, herd: Int, paddock: Paddock) -> Bool {
-  (now, fresh) = (@app.drive, Drive.new(herd, paddock))
-  (now.herd, now.fences, now.riders, now.ticks_left)
-    == (fresh.herd, fresh.fences, fresh.riders, 3000)
 }
 
 // Returns what the list of paddocks says of this one.
@@ -839,7 +742,7 @@ test "p starts the same herd in another paddock, and each has its own best" {
   set_time_limit(120s)
   var player = Player.new()
   player.open()
-  player.nudge_until(200)
+  while player.app.is_running() { player.nudge() }
   points = player.app.drive.score()
   results = player.press("")
   expect points > 0 and results.contains("p paddocks")
@@ -849,7 +752,7 @@ test "p starts the same herd in another paddock, and each has its own best" {
   expect player.press("p3").lines()[0].contains("5:00 until dusk   Lagoon")
   expect player.is_starting(1, :lagoon)
   player.open()
-  player.nudge_until(1)
+  while player.app.is_running() and player.app.drive.herd.tally() == 0 { player.nudge() }
   riding = player.press("")
   expect player.app.drive.score() > 0 and player.app.is_running()
 
@@ -869,7 +772,7 @@ test "the results give the paddock's own best, and the next day is there too" {
   set_time_limit(120s)
   var player = Player.new()
   _ = player.press("p4")
-  while player.app.is_running() { player.app.advance() }
+  player.run_to_end()
   expect player.press("").contains(" 0 points. Your best so far in Thicket is 0")
   expect not player.press("").contains("…")
 
@@ -887,7 +790,7 @@ test "the opening and blind nudges, which do well in Home, score under 1,000 any
   paddock = each(Paddock.all)
   var player = Player.new(paddock)
   player.open()
-  player.nudge_until(200)
+  while player.app.is_running() { player.nudge() }
   expect player.app.drive.ending() is not none
   points = player.app.drive.score()
   if paddock is :home { expect points > 1800 } else { expect points < 1000 }
@@ -1009,7 +912,7 @@ test "in each new paddock, careful work by the keys brings them all through for 
   while player.app.is_running() {
     tally = player.app.drive.herd.tally()
     player.work(plan.last_where(stage => stage.from_tally <= tally) else panic("no first stage"))
-    for _ in 0..30 { player.app.advance() }
+    player.run_for(3s)
   }
 
   expect player.app.drive.ending() == :all_through and player.app.drive.score() >= 1800
