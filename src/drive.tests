@@ -1,22 +1,24 @@
 import ./animal { Animal }
-import ./field { Spot, direction, meter }
+import ./fan { Fan }
+import ./field { Spot, meter }
 
 pub fn set_down(edit drive: Drive, animal: Animal) { herd.set_down(edit drive.herd, animal) }
 
-// A player who fans the riders out behind the herd, each on a beat across the line to the gate, and
-// `gap` meters from the hindmost animal before him.
-fn Drive.give_orders(edit self, gap: F64) {
-  waiting = @herd.cattle.map(animal => animal.spot).filter(spot => not spot.is_beyond_gate())
-  middle = field.middle_of(waiting) else return
-  for index, angle in [0.9, 0.0, -0.9] {
-    back = @fences.paddock.gate().direction_to(middle).rotate(direction(angle))
-    hindmost = waiting.max_by(spot => middle.offset_to(spot).dot(back)) else return
-    station = middle.moved(back * (middle.offset_to(hindmost).dot(back) + gap))
-    across = back.perpendicular() * 4.0
+type Manner = steady | rough
+
+// A player who pushes the herd straight at the gate.
+fn Drive.give_orders(edit self, manner: Manner) {
+  usual = Fan { aim: @fences.paddock.gate(), angles: [0.9, 0.0, -0.9], half_beat: 4.0, gap: 6.5 }
+  fan = match manner {
+    :steady => usual.eased_for(@herd.cattle)
+    :rough => Fan { ..usual, gap: 3.0 }
+  }
+
+  for index, (post, end) in fan.beats(@herd.cattle) {
     edit rider = @riders[index]
-    (east, south) = meters_between(rider.post, station.moved(across))
+    (east, south) = meters_between(rider.post, post)
     rider.move_post(east, south)
-    (end_east, end_south) = meters_between(rider.beat_end(), station.moved(-across))
+    (end_east, end_south) = meters_between(rider.beat_end(), end)
     rider.stretch_beat(end_east, end_south) catch _ {}
   }
 }
@@ -36,16 +38,6 @@ fn Drive.roll_up_idle_wings(edit self) {
   }
 }
 
-type Manner = steady | rough
-
-// A steady hand keeps its distance, and gives more room at the first sign of stress.
-fn Drive.gap(self, manner: Manner) -> F64 {
-  match manner {
-    :steady => if @herd.cattle.any(animal => animal.mood() is not :calm) { 10.0 } else { 6.5 }
-    :rough => 3.0
-  }
-}
-
 fn meters_between(from: Spot, to: Spot) -> (i8, i8) {
   (i8((to.x - from.x) / meter), i8((to.y - from.y) / meter))
 }
@@ -58,7 +50,7 @@ fn played(seed: Int, manner: Manner) -> Drive {
   drive.move_wing(:south, -7, 11)
   for tick in 0..day_ticks {
     if tick % 30 == 0 {
-      drive.give_orders(drive.gap(manner))
+      drive.give_orders(manner)
       drive.roll_up_idle_wings()
     }
 

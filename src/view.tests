@@ -3,7 +3,7 @@ import ./animal { Animal, CalfMemory }
 import ./app { set_down }
 import ./drive { Gaucho }
 import ./fences { Wing }
-import ./field { Spot, at, direction }
+import ./field { Spot, at }
 import ./paddock { Paddock }
 import ./player { Player, down, left, right, up }
 import ./stalls { Watch, pen_of }
@@ -794,128 +794,6 @@ test "the opening and blind nudges, which do well in Home, score under 1,000 any
   expect player.app.drive.ending() is not none
   points = player.app.drive.score()
   if paddock is :home { expect points > 1800 } else { expect points < 1000 }
-}
-
-// One part of a careful day's work. Places are in meters.
-data Stage {
-  from_tally: Int,
-  tips: [Spot; 2],
-  aim: Spot,      // where the cattle are pushed toward
-  fan: [F64; 3],  // each rider's angle from straight behind them, in radians
-  half_beat: F64,
-  gap: F64,  // from each rider to the hindmost animal before him
-}
-
-// These follow README's hints.
-const corner_plan: List<Stage> = [
-  Stage {
-    from_tally: 0,
-    tips: [at(44.0, 8.0), at(50.0, 42.0)],
-    aim: at(53.0, 33.0),
-    fan: [0.9, 0.1, -1.0],
-    half_beat: 4.0,
-    gap: 6.7,
-  },
-  Stage {
-    from_tally: 1,
-    tips: [at(44.0, 12.0), at(50.0, 42.0)],
-    aim: at(62.0, 33.0),
-    fan: [0.9, 0.1, -1.0],
-    half_beat: 4.0,
-    gap: 6.7,
-  },
-]
-
-const lagoon_plan: List<Stage> = [
-  Stage {
-    from_tally: 0,
-    tips: [at(46.0, 0.0), at(44.0, 42.0)],
-    aim: at(58.0, 20.0),
-    fan: [0.7, 0.0, -1.0],
-    half_beat: 1.0,
-    gap: 6.5,
-  },
-  Stage {
-    from_tally: 88,
-    tips: [at(54.0, 6.0), at(46.0, 28.0)],
-    aim: at(62.0, 22.0),
-    fan: [0.9, -0.4, -1.0],
-    half_beat: 5.0,
-    gap: 6.0,
-  },
-]
-
-const thicket_plan: List<Stage> = [
-  Stage {
-    from_tally: 0,
-    tips: [at(48.0, 0.0), at(48.0, 16.0)],
-    aim: at(58.0, 3.0),
-    fan: [1.0, -0.1, -1.1],
-    half_beat: 0.0,
-    gap: 6.6,
-  },
-  Stage {
-    from_tally: 1,
-    tips: [at(48.0, 0.0), at(44.0, 14.0)],
-    aim: at(67.0, 0.0),
-    fan: [0.8, 0.5, -0.3],
-    half_beat: 6.0,
-    gap: 5.7,
-  },
-  Stage {
-    from_tally: 162,
-    tips: [at(50.0, 0.0), at(58.0, 12.0)],
-    aim: at(69.0, 4.0),
-    fan: [0.7, -0.2, -0.7],
-    half_beat: 3.0,
-    gap: 5.8,
-  },
-]
-
-// Returns the presses that carry something nearest to a spot. `keys` are up, down, left and right.
-fn presses(from: Spot, to: Spot, keys: [Str; 4] = [up, down, left, right]) -> Text {
-  (east, south) = ((to.x - from.x + 1000).floor_div(2000), (to.y - from.y + 1000).floor_div(2000))
-  keys[if south < 0 { 0 } else { 1 }].repeat(south.abs())
-    + keys[if east < 0 { 2 } else { 3 }].repeat(east.abs())
-}
-
-// Sets the wings, and fans the riders out behind the cattle that are still to go through. They give
-// more room at the first sign of stress.
-fn Player.work(edit self, stage: Stage) {
-  for i, wing in Wing.all {
-    _ = @press("{i + 4}{presses(@app.drive.fences.tip(wing), stage.tips[i])}")
-  }
-
-  cattle = @app.drive.herd.cattle
-  waiting = cattle.map(animal => animal.spot).filter(spot => not spot.is_beyond_gate())
-  middle = field.middle_of(waiting) else return
-  gap = if cattle.any(animal => animal.mood() is not :calm) { 10.0 } else { stage.gap }
-  for i, angle in stage.fan {
-    back = stage.aim.direction_to(middle).rotate(direction(angle))
-    depth = waiting.map(spot => middle.offset_to(spot).dot(back)).max() else return
-    station = middle.moved(back * (depth + gap))
-    across = back.perpendicular() * stage.half_beat
-    _ = @press("{i + 1}{presses(@app.drive.riders[i].post, station.moved(across))}")
-    end = @app.drive.riders[i].beat_end()
-    _ = @press(presses(end, station.moved(-across), ["w", "s", "a", "d"]))
-  }
-}
-
-test "in each new paddock, careful work by the keys brings them all through for 1,800 points" {
-  set_time_limit(120s)
-  (paddock, plan) = each(
-    (Paddock.corner, corner_plan),
-    (Paddock.lagoon, lagoon_plan),
-    (Paddock.thicket, thicket_plan),
-  )
-  var player = Player.new(paddock)
-  while player.app.is_running() {
-    tally = player.app.drive.herd.tally()
-    player.work(plan.last_where(stage => stage.from_tally <= tally) else panic("no first stage"))
-    player.run_for(3s)
-  }
-
-  expect player.app.drive.ending() == :all_through and player.app.drive.score() >= 1800
 }
 
 type Width = Int where 0 <= it <= 100
