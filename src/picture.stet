@@ -4,10 +4,12 @@ import math { tau }
 import random
 import extra/tui { Color, Frame, Style }
 import ./animal { Animal }
+import ./app { Choice }
 import ./drive { Drive, Gaucho, day_ticks }
 import ./fences { Fences, Wing }
 import ./field { Spot, Vector, fence_x }
 import ./instinct { flight_zone }
+import ./keys { key_for }
 import ./paddock { Obstacle }
 
 pub data Shade { red: F64, green: F64, blue: F64 }
@@ -71,7 +73,7 @@ pub fn draw(edit frame: Frame, drive: Drive, chosen: [Gaucho], palette: ColorSup
   for gaucho in Gaucho.all { ground.draw_beat(edit frame, drive, gaucho) }
   for wing in Wing.all { ground.draw_wing(edit frame, wing) }
   for wing in Wing.all {
-    badge(edit frame, ground.tip_cell(wing), Int(wing) + 4, timber)
+    badge(edit frame, ground.tip_cell(wing), :wing(wing), timber)
   }
 
   for animal in drive.herd.cattle { ground.draw_animal(edit frame, animal) }
@@ -84,7 +86,7 @@ pub fn draw(edit frame: Frame, drive: Drive, chosen: [Gaucho], palette: ColorSup
   ground.draw_fence(edit frame)
   for gaucho in Gaucho.all {
     cell = ground.cell_of(drive.riders[Int(gaucho)].spot)
-    badge(edit frame, cell, Int(gaucho) + 1, poncho(gaucho))
+    badge(edit frame, cell, :rider(gaucho), poncho(gaucho))
   }
 }
 
@@ -198,8 +200,9 @@ fn Ground.mark_animal(self, edit frame: Frame, spot: Spot, glyph: Str, coat: Sty
 }
 
 // A badge shows the key that chooses a rider or a wing.
-fn badge(edit frame: Frame, cell: Cell, key: Int, background: Color) {
-  frame.put(cell.column, cell.row, "{key}", Style { color: ink, background, bold: true })
+fn badge(edit frame: Frame, cell: Cell, choice: Choice, background: Color) {
+  style = Style { color: ink, background, bold: true }
+  frame.put(cell.column, cell.row, "{key_for(choice)}", style)
 }
 
 // Returns a straight line of cells, which stops just short of `to`.

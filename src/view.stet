@@ -1,32 +1,16 @@
-// What the screen shows, and what each key does.
+// The whole screen, with the lines above and below the field, and the timers that move it on.
 import colors { ColorSupport }
 import extra/term_ui as ui
-import extra/tui { Color, Key, Run, Style }
+import extra/tui { Color, Style }
 import ./app { App, Choice }
 import ./dialogs { captioned, panel_style }
 import ./drive { Drive }
 import ./field { ticks_per_second }
 import ./herd { head_count }
+import ./keys
 import ./picture
 
 const notice_time = 3s
-
-const choice_keys: [(Char, Choice); 6] = [
-  ('1', :rider(:fierro)),
-  ('2', :rider(:cruz)),
-  ('3', :rider(:sombra)),
-  ('0', :all_riders),
-  ('4', :wing(:north)),
-  ('5', :wing(:south)),
-]
-
-// A key moves something two meters, which is one row of a small terminal.
-table Step | arrow: Key | letter: Char | east: i8 | south: i8 {
-  up       | :up        | 'w'          | 0        | -2
-  left     | :left      | 'a'          | -2       | 0
-  down     | :down      | 's'          | 0        | 2
-  right    | :right     | 'd'          | 2        | 0
-}
 
 // This runs again after every key or timer, so it changes the state only inside a handler.
 pub fn show(edit app: App, palette: ColorSupport) {
@@ -37,7 +21,7 @@ pub fn show(edit app: App, palette: ColorSupport) {
     key_line(app.choice)
   })
 
-  handle_keys(edit app)
+  keys.handle(edit app)
   dialogs.show(edit app)
   if app.is_running() and ui.every("tick", 1s / ticks_per_second) { app.advance() }
 
@@ -45,27 +29,6 @@ pub fn show(edit app: App, palette: ColorSupport) {
   if not app.notice.is_empty() and ui.after("refusal {app.refusals}", notice_time) {
     app.notice.clear()
   }
-}
-
-fn handle_keys(edit app: App) {
-  for (key, choice) in choice_keys {
-    if ui.is_pressed(:char(key)) { app.choice = choice }
-  }
-
-  for step in Step.all {
-    if ui.is_pressed(step.arrow) { app.move_choice(step.east, step.south) }
-    if ui.is_pressed(:char(step.letter)) { app.stretch_beats(step.east, step.south) }
-  }
-
-  if ui.is_pressed(:char('x')) {
-    if app.choice is :wing(wing) { app.reset_wing(wing) } else { app.clear_beats() }
-  }
-
-  if ui.is_pressed(:char(' ')) { app.is_paused = not app.is_paused }
-  if ui.is_pressed(:char('f')) { app.is_fast = not app.is_fast }
-  if ui.is_pressed(:char('p')) { app.dialog = :paddocks }
-  if ui.is_pressed(:char('?')) { app.dialog = :help }
-  if ui.is_pressed(:char('q')) { app.dialog = :leaving }
 }
 
 fn scoreboard(drive: Drive) {
