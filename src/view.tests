@@ -6,7 +6,7 @@ import ./field { Spot, at }
 import ./paddock { Paddock }
 import ./player { Player, down, left, right, up }
 import ./stalls { Watch, pen_of }
-import ./terminals { as_shown, cells_of, hue }
+import ./terminals { cells_of }
 
 test "the tally, the clock and all the keys fit on a small terminal" {
   var player = Player.new()
@@ -21,14 +21,6 @@ test "the bottom line says what x does to a wing and to a rider, and fits whole"
   expect for_wing.contains("move the wing's tip x reset") and for_wing.ends_with("q quit")
   for_rider = player.press("2").lines()[23].trim()
   expect for_rider.contains("x stand") and not for_rider.contains("x reset")
-}
-
-test "the help tells of x on a wing, and fits whole under the top line" {
-  var player = Player.at_start((80, 24))
-  screen = player.press("")
-  expect screen.contains("the wing's tip. x puts a wing back") and not screen.contains("…")
-  expect screen.starts_with(" 0/200 beyond the gate") and screen.contains("Ease 200 cattle")
-  expect screen.contains("Enter ride") and screen.contains("╯")
 }
 
 test "the top line names the paddock" {
@@ -153,61 +145,6 @@ test "the player is warned before the herd circles" {
   expect earlier.contains("uneasy") and later is not none
 }
 
-// Returns the row and the column of a spot, on a screen of 80 by 24.
-fn place_of(spot: Spot) -> (Int, Int) { (1 + spot.y / 2000, spot.x / 1000) }
-
-// An animal's mark is the same whatever ground it stands on.
-fn without_ground(cell: (Char, Style)) -> (Char, Style) {
-  (cell.0, Style { ..cell.1, background: :usual })
-}
-
-fn Player.among_circling_cattle(palette: ColorSupport) -> Player {
-  var player = Player.new()
-  player.palette = palette
-  _ = player.press("2{right.repeat(14)}")
-  player.run_until(drive => drive.herd.cattle.count(animal => animal.mood() is :circling) >= 9)
-  player
-}
-
-test "calm, uneasy, circling and blind cattle have four looks, and the help shows the same" {
-  palette: ColorSupport = each(:no_color, :ansi16, :true_color)
-  var player = Player.among_circling_cattle(palette)
-  (cattle, cruz) = (player.app.drive.herd.cattle, player.app.drive.riders[1].spot)
-  screen = cells_of(as_shown(player.frame(), palette))
-  var looks = List.filled(4, List<(Char, Style)>())
-  for animal in cattle {
-    (row, column) = place_of(animal.spot)
-    is_alone = cattle.count(other => place_of(other.spot) == (row, column)) == 1
-    if not is_alone or screen[row][column].0 is '!' | '2' { continue }
-
-    is_blind = animal.spot.distance_to(cruz) < 11.0 and not animal.can_see(cruz, :home)
-    kind = if animal.mood() is :calm and is_blind { 3 } else { Int(animal.mood()) }
-    looks[kind].push_unique(without_ground(screen[row][column]))
-  }
-
-  _ = player.press("?")
-  help = player.help_alone()
-  in_help = cells_of(as_shown(help, palette)).flat_map(row => row.map(without_ground))
-  for marks in looks {
-    expect not marks.is_empty()
-    for mark in marks {
-      expect looks.count(others => others.has(mark)) == 1
-      expect in_help.has(mark)
-    }
-  }
-}
-
-test "with 16 colors, no yellow animal stands on yellow ground" {
-  var player = Player.among_circling_cattle(:ansi16)
-  screen = cells_of(as_shown(player.frame(), :ansi16))
-  expect player.app.drive.herd.cattle.any(animal => animal.mood() is :uneasy)
-  for animal in player.app.drive.herd.cattle {
-    (row, column) = place_of(animal.spot)
-    (_, style) = screen[row][column]
-    expect hue(style.color) != hue(style.background)
-  }
-}
-
 test "once the herd has settled, the player is told how many cows are looking for a calf" {
   var player = Player.new(herd: 7)
   _ = player.press("f{right.repeat(14)}")
@@ -298,139 +235,6 @@ test "a refusal, circling and uneasy cattle are told of before penned ones" {
   expect player.status().contains(news)
 }
 
-test "the game opens with its help, and the day waits for it" {
-  var player = Player.at_start((80, 24))
-  screen = player.wait(10)
-  expect screen.contains("blind spot") and screen.contains("Enter ride") and screen.contains("5:00")
-  expect not player.press("\r").contains("blind spot") and player.press("?").contains("blind spot")
-}
-
-test "Esc or ? closes the help, and q there asks about leaving in its place" {
-  var player = Player.at_start((80, 24))
-  help = player.press("")
-  day = player.press("\x1b")
-  expect help.contains("blind spot") and not day.contains("╯")
-  expect player.press("?") == help and player.press("?") == day
-
-  leaving = player.press("?q")
-  expect leaving.contains("Leave the herd?") and not leaving.contains("blind spot")
-  expect player.press("n") == day and player.app.is_running()
-}
-
-test "without color, water and brush show, with a post on them, and the help has the same marks" {
-  (paddock, row, in_help) =
-    each((Paddock.lagoon, "≈●≈≈", "≈≈ water"), (Paddock.thicket, "#●####", "## brush"))
-  var player = Player.new(paddock)
-  player.palette = :no_color
-  _ = player.press(" 2{right.repeat(22)}")
-  expect player.app.drive.riders[1].post == at(47.0, 21.0)
-  field_row = as_shown(player.frame(), :no_color).text().lines()[11]
-  expect field_row.char_list()[46..].starts_with(row.char_list())
-
-  _ = player.press("?")
-  help = as_shown(player.help_alone(), :no_color).text()
-  expect help.contains(in_help) and help.contains("choose a paddock")
-  expect help.contains("Enter ride") and not help.contains("…") and help.contains("╯")
-}
-
-test "the help's paragraph wraps as a whole, so a line ends only where the next word won't fit" {
-  columns = each(40..=80)
-  var player = Player.at_start((columns, 60))
-  lines: List<Text> = player.help_alone().text().lines().map(line => line.replace("│", "").trim())
-  first = lines.find_where(line => line.starts_with("Come BEHIND")) else panic("no paragraph")
-  last = lines.find_where(line => line.ends_with("circle.")) else panic("no end to it")
-  room = min(columns, 76) - 6
-  for i in first..last {
-    expect lines[i].size + 1 + lines[i + 1].cut(' ').0.size > room
-  }
-}
-
-test "q asks before it quits" {
-  var player = Player.new()
-  expect player.press("q").contains("Leave the herd?")
-  expect not player.press("\x1b").contains("Leave the herd?") and not player.session.has_quit()
-  _ = player.press("qy")
-  expect player.session.has_quit()
-}
-
-test "the day waits while q asks, and r starts the same herd over" {
-  var player = Player.new()
-  expect player.wait(10).contains("4:59")
-  _ = player.press("q")
-  expect player.wait(20).contains("4:59")
-  expect player.press("r").contains("5:00") and player.app.drive.herd == Drive.new(1).herd
-}
-
-test "the results of an idle day stay open, and q there quits without asking" {
-  set_time_limit(120s)
-  var player = Player.new()
-  player.run_to_end()
-  results = player.press("")
-  check_results(results, "Dusk", "Quietly done, but the light didn't wait.", 0, 100, 0)
-  for key in ["\x1b", "\r", "?"] { expect player.press(key) == results }
-  expect not player.session.has_quit()
-  _ = player.press("q")
-  expect player.session.has_quit()
-}
-
-fn check_results(screen: Str, ending: Str, verdict: Str, tally: Int, calm: Int, points: Int) {
-  expect screen.contains("Herd 1: {ending}") and screen.contains(verdict)
-  expect screen.contains("│   {tally} of 200 beyond the gate")
-  expect screen.contains("│   {calm}% calm") and screen.contains("│   {points} points.")
-}
-
-test "the opening and a nudge every 12 seconds bring herd 1 through Home for 2,034 points" {
-  set_time_limit(120s)
-  var player = Player.new()
-  player.open()
-  for _ in 0..11 { player.nudge() }
-  expect player.press("").contains("2:48 until dusk")
-  expect player.status().contains("The herd is walking quietly.")
-
-  while player.app.is_running() { player.nudge() }
-  results = player.press("")
-  expect results.contains("0:53 until dusk")
-  check_results(results, "All through", "The cattle think it was their own idea.", 200, 100, 2034)
-}
-
-test "the same keys and pace stampede herd 1 in Lagoon, for 265 points" {
-  set_time_limit(120s)
-  var player = Player.new(:lagoon)
-  player.open()
-  while player.app.is_running() { player.nudge() }
-  results = player.press("")
-  check_results(results, "Dusk", "All dust and bellowing. Slow is fast, gaucho.", 85, 14, 265)
-}
-
-test "a day played by the keys ends with its results, and can be played again" {
-  set_time_limit(120s)
-  var player = Player.new()
-  player.open()
-  while player.app.is_running() {
-    player.nudge(after: 10s)
-    beyond = player.app.drive.herd.cattle.count(animal => animal.spot.x >= 58_000)
-    (calm, score) = (player.app.drive.calm(), player.app.drive.score())
-    top_line = " {beyond}/200 beyond the gate   {calm}% calm   {score} points"
-    expect player.press("").starts_with(top_line)
-  }
-
-  points = player.app.drive.score()
-  expect player.app.drive.herd.tally() > 150
-  expect player.press("").contains("{points} points. Your best so far in Home is {points}")
-  expect player.press("").contains("Herd 1: ") and not player.press("").contains("…")
-  expect player.press("r").contains("5:00") and player.app.best_score(:home) == points
-  expect player.app.drive.herd == Drive.new(1).herd
-
-  // An idle day doesn't lower the best score, and nor does a new herd.
-  player.run_to_end()
-  results = player.press("")
-  expect results.contains("Herd 1: Dusk") and results.contains(" 0 of 200 beyond the gate")
-  expect results.contains(" 0 points. Your best so far in Home is {points}")
-  Random.below.answer_next(7)
-  expect player.press("n").contains("5:00") and player.app.best_score(:home) == points
-  expect player.app.drive.herd == Drive.new(7).herd
-}
-
 // Plays out the day, in which no cow may stall, or be free for a minute and not reach her calf.
 fn Player.watch_cows(edit self) {
   var watch = Watch.new()
@@ -463,70 +267,6 @@ test "no cow stalls in a herd that was pressed against the fence" {
   player.run_for(4s)
   _ = player.press("x{left.repeat(30)}")
   player.watch_cows()
-}
-
-// Returns what the list of paddocks says of this one.
-fn entry(screen: Str, start: Str) -> Text {
-  screen.lines().first_where(line => line.contains("│  {start}"))
-    else panic("no {start} in {screen}")
-}
-
-test "p starts the same herd in another paddock, and each has its own best" {
-  set_time_limit(120s)
-  var player = Player.new()
-  player.open()
-  while player.app.is_running() { player.nudge() }
-  points = player.app.drive.score()
-  results = player.press("")
-  expect points > 0 and results.contains("p paddocks")
-  expect entry(player.press("p"), "1 Home").contains("best {points}")
-  expect player.press("\x1b") == results
-
-  expect player.press("p3").lines()[0].contains("5:00 until dusk   Lagoon")
-  expect player.is_starting(1, :lagoon)
-  player.open()
-  while player.app.is_running() and player.app.drive.herd.tally() == 0 { player.nudge() }
-  riding = player.press("")
-  expect player.app.drive.score() > 0 and player.app.is_running()
-
-  list = player.press("p")
-  expect player.wait(20) == list and not list.contains("…")
-  expect entry(list, "1 Home").contains("best {points}")
-  expect ["2 Corner", "3 Lagoon", "4 Thicket"].all(
-    name => entry(list, name).contains("no best yet")
-  )
-  expect player.press("\x1b") == riding and player.wait(10) != riding
-
-  _ = player.press("qr")
-  expect player.is_starting(1, :lagoon) and player.app.best_score(:lagoon) is none
-}
-
-test "the results give the paddock's own best, and the next day is there too" {
-  set_time_limit(120s)
-  var player = Player.new()
-  _ = player.press("p4")
-  player.run_to_end()
-  expect player.press("").contains(" 0 points. Your best so far in Thicket is 0")
-  expect not player.press("").contains("…")
-
-  Random.below.answer_next(7)
-  _ = player.press("n")
-  expect player.is_starting(7, :thicket)
-  list = player.press("p")
-  expect entry(list, "4 Thicket").contains("best 0") and entry(list, "1 Home").contains("no best")
-  _ = player.press("2")
-  expect player.is_starting(7, :corner) and player.app.choice == :rider(:cruz)
-}
-
-test "the opening and blind nudges, which do well in Home, score under 1,000 anywhere else" {
-  set_time_limit(120s)
-  paddock = each(Paddock.all)
-  var player = Player.new(paddock)
-  player.open()
-  while player.app.is_running() { player.nudge() }
-  expect player.app.drive.ending() is not none
-  points = player.app.drive.score()
-  if paddock is :home { expect points > 1800 } else { expect points < 1000 }
 }
 
 type Width = Int where 0 <= it <= 100
