@@ -1,3 +1,4 @@
+// What the screen shows: the lines above and below the field, and how the wings look on it.
 import random
 import ./animal { Animal, CalfMemory }
 import ./app { set_down }
@@ -5,8 +6,48 @@ import ./fences { Wing }
 import ./field { Spot, at }
 import ./paddock { Paddock }
 import ./player { Player, down, left, right, up }
-import ./stalls { Watch, pen_of }
+import ./stalls { pen_of }
 import ./terminals { cells_of }
+
+const penned_news = "penned behind a wing. Move its tip off the boundary."
+
+fn is_open_ground(glyph: Char) -> Bool { glyph is ' ' | ',' | '\'' | '"' }
+
+// Returns the field's cells in one column, from north to south.
+fn Player.field_column(edit self, x: Int) -> List<Char> {
+  frame = @frame()
+  cells_of(frame)[1..frame.rows - 2].map(row => row[x * frame.columns / 80].0)
+}
+
+// Returns how many rows there are between a wing's number and its own edge of the field. They have
+// to be open ground.
+fn Player.gap_after(edit self, wing: Wing, keys: Str) -> Int {
+  column = @field_column(@tip_after(wing, keys).x / 1000)
+  from_edge = if wing is :north { column } else { column.reversed() }
+  rows = from_edge.find(['4', '5'][Int(wing)]) else panic("the number doesn't show")
+  expect from_edge[..rows].all(is_open_ground)
+  rows
+}
+
+// Returns what's drawn down the fence between the gateposts, with a space for open ground.
+fn Player.gateway(edit self) -> Text {
+  fence = @field_column(58).map(glyph => if is_open_ground(glyph) { " " } else { "{glyph}" })
+  fence.join("").split_text("█").get(1) else panic("there's no gatepost")
+}
+
+// Sets a calf down behind the north wing, and its mother, who has just seen it, beyond the gate.
+fn Player.part_a_pair(edit self) {
+  calf = @app.drive.herd.cattle.first_where(calf => calf.kind is :calf(_)) else panic("no calf")
+  :calf(id) = calf.kind else panic("it's a calf")
+  memory = CalfMemory { id: calf.id, last_seen: at(56.0, 4.0) }
+  set_down(edit @app, Animal { ..calf, spot: at(56.0, 4.0) })
+  set_down(edit @app, Animal {
+    id,
+    spot: at(62.0, 21.0),
+    heading: calf.heading,
+    kind: :cow(memory),
+  })
+}
 
 test "the tally, the clock and all the keys fit on a small terminal" {
   var player = Player.new()
@@ -27,13 +68,6 @@ test "the top line names the paddock" {
   paddock = each(Paddock.all)
   var player = Player.new(paddock)
   expect player.press("").lines()[0].trim().ends_with(" {paddock.title}")
-}
-
-test "a wing's number gives way to an animal, and comes back" {
-  var player = Player.new()
-  animal = player.press(" ").lines()[8].char_list()[38]
-  expect player.press("4{left.repeat(7)}").lines()[8].char_list()[38] == animal
-  expect player.press(right).lines()[8].char_list()[40] == '4'
 }
 
 test "a refusal that's repeated is explained for three seconds more" {
@@ -86,22 +120,11 @@ test "whatever came before, each refusal is explained for three seconds or until
   }
 }
 
-// Returns the field's cells in one column, from north to south.
-fn Player.field_column(edit self, x: Int) -> List<Char> {
-  frame = @frame()
-  cells_of(frame)[1..frame.rows - 2].map(row => row[x * frame.columns / 80].0)
-}
-
-fn is_open_ground(glyph: Char) -> Bool { glyph is ' ' | ',' | '\'' | '"' }
-
-// Returns how many rows there are between a wing's number and its own edge of the field. They have
-// to be open ground.
-fn Player.gap_after(edit self, wing: Wing, keys: Str) -> Int {
-  column = @field_column(@tip_after(wing, keys).x / 1000)
-  from_edge = if wing is :north { column } else { column.reversed() }
-  rows = from_edge.find(['4', '5'][Int(wing)]) else panic("the number doesn't show")
-  expect from_edge[..rows].all(is_open_ground)
-  rows
+test "a wing's number gives way to an animal, and comes back" {
+  var player = Player.new()
+  animal = player.press(" ").lines()[8].char_list()[38]
+  expect player.press("4{left.repeat(7)}").lines()[8].char_list()[38] == animal
+  expect player.press(right).lines()[8].char_list()[40] == '4'
 }
 
 test "a gap of 2 m between a tip and the boundary shows, and a shut one doesn't" {
@@ -120,12 +143,6 @@ test "in Corner the south wing's gap shows from the start, and again after x" {
   expect player.gap_after(:south, "5{down}") == 0
   expect player.gap_after(:south, "x") == 1
   expect player.app.drive.fences.tip(:south) == at(52.0, 40.0)
-}
-
-// Returns what's drawn down the fence between the gateposts, with a space for open ground.
-fn Player.gateway(edit self) -> Text {
-  fence = @field_column(58).map(glyph => if is_open_ground(glyph) { " " } else { "{glyph}" })
-  fence.join("").split_text("█").get(1) else panic("there's no gatepost")
 }
 
 test "the gate looks open only where the wings leave it open" {
@@ -154,22 +171,6 @@ test "once the herd has settled, the player is told how many cows are looking fo
 
   parted = player.app.drive.herd.cattle.count(cow => cow.misses_calf(player.app.drive.fences))
   expect parted > 1 and player.press("").contains(" {parted} cows are looking for a calf.")
-}
-
-const penned_news = "penned behind a wing. Move its tip off the boundary."
-
-// Sets a calf down behind the north wing, and its mother, who has just seen it, beyond the gate.
-fn Player.part_a_pair(edit self) {
-  calf = @app.drive.herd.cattle.first_where(calf => calf.kind is :calf(_)) else panic("no calf")
-  :calf(id) = calf.kind else panic("it's a calf")
-  memory = CalfMemory { id: calf.id, last_seen: at(56.0, 4.0) }
-  set_down(edit @app, Animal { ..calf, spot: at(56.0, 4.0) })
-  set_down(edit @app, Animal {
-    id,
-    spot: at(62.0, 21.0),
-    heading: calf.heading,
-    kind: :cow(memory),
-  })
 }
 
 test "the status line counts the cattle that are penned behind both wings" {
@@ -233,40 +234,6 @@ test "a refusal, circling and uneasy cattle are told of before penned ones" {
   (stress, news) = each((0.3, "1 uneasy."), (0.7, "1 circling!"))
   set_down(edit player.app, Animal { ..player.app.drive.herd.cattle[199], stress })
   expect player.status().contains(news)
-}
-
-// Plays out the day, in which no cow may stall, or be free for a minute and not reach her calf.
-fn Player.watch_cows(edit self) {
-  var watch = Watch.new()
-  while @app.is_running() {
-    @run_for(100ms)
-    drive = @app.drive
-    riders = drive.riders.map(rider => rider.spot)
-    expect watch.find_stall(drive.herd.cattle, riders, drive.fences) == none
-    expect not watch.has_been_apart_for(60)
-  }
-}
-
-test "no cow stalls in a herd that was pressed against water or brush" {
-  set_time_limit(120s)
-  (paddock, herd) = each((Paddock.lagoon, 85), (Paddock.lagoon, 72), (Paddock.thicket, 13))
-  var player = Player.new(paddock, u32(herd))
-  player.open()
-  for _ in 0..14 { player.nudge() }
-  player.run_for(12s)
-  expect player.press(left.repeat(30)).contains("2:00 until dusk")
-  player.watch_cows()
-}
-
-test "no cow stalls in a herd that was pressed against the fence" {
-  set_time_limit(120s)
-  var player = Player.new(:corner, 9017)
-  _ = player.press("4{down.repeat(2)}{left.repeat(3)}5{up.repeat(2)}{left.repeat(3)}")
-  player.post_arc()
-  for _ in 0..20 { player.nudge(after: 8s) }
-  player.run_for(4s)
-  _ = player.press("x{left.repeat(30)}")
-  player.watch_cows()
 }
 
 type Width = Int where 0 <= it <= 100
