@@ -1,6 +1,7 @@
 import ./animal { Animal }
 import ./field { Spot, at }
 
+// Only this module's tests may write an App's drive. See `set_down` in herd.tests.
 pub fn set_down(edit app: App, animal: Animal) { drive.set_down(edit app.drive, animal) }
 
 table Way | east: i8 | south: i8 {

@@ -2,6 +2,7 @@ import ./animal { Animal }
 import ./fan { Fan }
 import ./field { Spot, meter }
 
+// Only this module's tests may write a Drive's herd. See `set_down` in herd.tests.
 pub fn set_down(edit drive: Drive, animal: Animal) { herd.set_down(edit drive.herd, animal) }
 
 type Manner = steady | rough

@@ -1,7 +1,12 @@
 import ./animal { Mood }
+import ./cattle { cow_and_calf, steer_at }
 import ./paddock { Paddock }
 
 // Puts this animal in the place of the one with its number.
+//
+// A herd's cattle are readonly outside this module, so that nothing but a tick can move them. So
+// are a Drive's herd and an App's drive, and only a module's own tests may write such a field.
+// That's why drive.tests and app.tests each have a `set_down` that passes the animal on.
 pub fn set_down(edit herd: Herd, animal: Animal) { herd.cattle[animal.id] = animal }
 
 test "a new herd is two hundred head, all on the near side" (seed: Int) {
@@ -15,7 +20,7 @@ expect 31.0 + F64(head_count - 1).sqrt() + 0.4 < 46.0
 
 test "the tally rises when an animal goes through, and falls when it comes back" {
   var rng = random.new(1)
-  going = Animal { id: 0, spot: at(57.95, 21.0), heading: direction(0.0), speed: 1.0 }
+  going = Animal { ..steer_at(at(57.95, 21.0)), speed: 1.0 }
   var herd = Herd { cattle: [going] }
   herd.tick([], Fences.new(), edit rng)
   expect herd.tally() == 1
@@ -28,7 +33,7 @@ test "the tally rises when an animal goes through, and falls when it comes back"
 test "in Corner the fence stops an animal at 21 south, and one that passes at 33 is counted" {
   var rng = random.new(1)
   (y, tally) = each((21.0, 0), (33.0, 1))
-  going = Animal { id: 0, spot: at(57.95, y), heading: direction(0.0), speed: 1.0 }
+  going = Animal { ..steer_at(at(57.95, y)), speed: 1.0 }
   var herd = Herd { cattle: [going] }
   herd.tick([], Fences.new(:corner), edit rng)
   expect herd.tally() == tally
@@ -45,7 +50,7 @@ fn Herd.after_ticks(take self, ticks: Int, riders: [Spot]) -> Herd {
 }
 
 test "a rider two meters off frightens an animal only if it sees him" {
-  herd = Herd { cattle: [Animal { id: 0, spot: at(25.0, 20.0), heading: direction(0.0) }] }
+  herd = Herd { cattle: [steer_at(at(25.0, 20.0))] }
   expect herd.after_ticks(10, [at(23.0, 20.0)]) == herd.after_ticks(10, [])
   expect herd.after_ticks(10, [at(25.0, 22.0)]).cattle[0].stress > 0.1
 }
@@ -67,15 +72,10 @@ test "twenty cows each start with a calf of their own at their side" (seed: Int)
   expect not cattle.any(animal => animal.misses_calf(Fences.new()))
 }
 
-// The cow starts out believing that her calf is at her side.
-fn separated_pair(cow: Spot, calf: Spot, angle: F64) -> Herd {
-  heading = direction(angle)
-  Herd {
-    cattle: [
-      Animal { id: 0, spot: cow, heading, kind: :cow(CalfMemory { id: 1, last_seen: cow }) },
-      Animal { id: 1, spot: calf, heading, kind: :calf(0) },
-    ],
-  }
+// The cow starts out believing that her calf is at her side, unless `last_seen` says otherwise.
+fn herd_of_two(cow: Spot, calf: Spot, angle: F64, last_seen: Spot? = none) -> Herd {
+  pair = cow_and_calf(cow, calf, last_seen else cow, direction(angle))
+  Herd { cattle: [pair.0, pair.1] }
 }
 
 // This goes by where the calves are, and not by what their mothers believe.
@@ -116,18 +116,18 @@ test "a cow finds her calf anywhere, even back through the gate and around a win
     at(75.0, 4.0),
   ]
   (cow, calf) = (each(spots), each(spots))
-  expect is_reunited_within(120, separated_pair(cow, calf, each(0.0, 2.0, 4.0)), fences)
+  expect is_reunited_within(120, herd_of_two(cow, calf, each(0.0, 2.0, 4.0)), fences)
 }
 
 test "a cow finds her calf by way of the gate, wherever that is" {
   fences = Fences.new(each(Paddock.all))
   spots = [at(30.0, 21.0), at(56.0, 1.0), at(56.0, 41.0), at(60.0, 21.0), at(75.0, 4.0)]
-  expect is_reunited_within(120, separated_pair(each(spots), each(spots), 2.0), fences)
+  expect is_reunited_within(120, herd_of_two(each(spots), each(spots), 2.0), fences)
 }
 
 test "a cow goes around the lagoon to a calf that's within 5 m" {
   (fences, calf) = (Fences.new(:lagoon), at(50.4, 21.0))
-  var rng = random.new(1), herd = separated_pair(at(45.6, 21.0), calf, 0.0)
+  var rng = random.new(1), herd = herd_of_two(at(45.6, 21.0), calf, 0.0)
   herd.tick([], fences, edit rng)
   expect herd.cattle[0].seeks_calf(fences)
   expect is_reunited_within(59, herd, fences)
@@ -135,8 +135,8 @@ test "a cow goes around the lagoon to a calf that's within 5 m" {
 
 test "a cow whose calf isn't where she last saw it looks behind the thicket" {
   fences = Fences.new(:thicket)
-  var herd = separated_pair(at(44.0, 23.0), at(54.0, 23.0), F64(each(0..12)) * 0.52)
-  herd.cattle[0].kind = :cow(CalfMemory { id: 1, last_seen: at(44.0, 24.0) })
+  angle = F64(each(0..12)) * 0.52
+  var herd = herd_of_two(at(44.0, 23.0), at(54.0, 23.0), angle, last_seen: at(44.0, 24.0))
   expect is_reunited_within(90, herd, fences)
 
   // She's marked as seeking it, though she hasn't yet left the spot where it was.
@@ -150,7 +150,7 @@ test "a cow doesn't give up her way to the gate when the thicket hides her calf 
   var fences = Fences.new(:thicket)
   fences.move_tip(:north, at(36.0, 2.0), [])
   fences.move_tip(:south, at(38.0, 14.0), [])
-  herd = separated_pair(at(54.153, 28.623), at(77.488, 38.266), F64(each(0..12)) * 0.52)
+  herd = herd_of_two(at(54.153, 28.623), at(77.488, 38.266), F64(each(0..12)) * 0.52)
   expect is_reunited_within(120, herd, fences)
 }
 
@@ -171,7 +171,7 @@ test "a cow finds her calf anywhere in any paddock, however the wings are set" (
   spots = List
     .filled_by(20, _ => at(36.0 + rng.float() * 30.0, rng.float() * 42.0))
     .filter(spot => fences.allow(spot, spot))
-  expect is_reunited_within(150, separated_pair(spots[0], spots[1], rng.float() * tau), fences)
+  expect is_reunited_within(150, herd_of_two(spots[0], spots[1], rng.float() * tau), fences)
 }
 
 // Returns a whole herd, whose cows or else whose calves have been set down along the far pasture.
@@ -210,7 +210,7 @@ test "cows who turn back for their calves come off the tally" {
 
 test "a rider can hold a cow off her calf, but she goes to it once he's gone" {
   rider = at(30.0, 20.0)
-  held = separated_pair(at(15.0, 20.0), at(45.0, 20.0), 0.0).after_ticks(150, [rider])
+  held = herd_of_two(at(15.0, 20.0), at(45.0, 20.0), 0.0).after_ticks(150, [rider])
   expect held.cattle[0].spot.x < 24_000
   expect is_reunited_within(40, held, Fences.new())
 }

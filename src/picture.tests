@@ -1,4 +1,5 @@
 import ./animal { Kind }
+import ./cattle { steer_at }
 import ./drive { set_down }
 import ./paddock { Paddock }
 import ./terminals { as_shown, cells_of, hue, is_green }
@@ -34,7 +35,7 @@ test "an animal is drawn the way it faces, and marked if the rider is in its bli
   )
   var frame = Frame.new((2, 1))
   heading = field.direction(F64(degrees).to_radians())
-  ground.draw_animal(edit frame, Animal { id: 0, spot: field.at(10.0, 5.0), heading })
+  ground.draw_animal(edit frame, steer_at(field.at(10.0, 5.0), heading))
   run = frame.runs()[0][0]
   expect run.text == glyph and run.style.color == color
 }
@@ -43,7 +44,7 @@ test "an animal is marked if the thicket hides the rider from it" {
   (paddock, look) = each((Paddock.lagoon, Look.calm), (Paddock.thicket, Look.unaware))
   chosen_riders: List<Spot> = [field.at(each(45.0, 51.0), 23.0)]
   ground = Ground { columns: 2, rows: 1, lateness: 0.0, chosen_riders, fences: Fences.new(paddock) }
-  steer = Animal { id: 0, spot: field.at(53.0, 23.0), heading: field.direction(tau / 2.0) }
+  steer = steer_at(field.at(53.0, 23.0), field.direction(tau / 2.0))
   expect ground.look_of(steer) == look
 }
 
@@ -77,7 +78,7 @@ test "an uneasy or circling animal has its own color" {
   ground = Ground { columns: 2, rows: 1, lateness: 0.0, chosen_riders: [] }
   (stress, color) = each((0.1, calm_color), (0.4, uneasy_color), (0.8, circling_color))
   var frame = Frame.new((2, 1))
-  animal = Animal { id: 0, spot: field.at(10.0, 5.0), heading: field.direction(0.0), stress }
+  animal = Animal { ..steer_at(field.at(10.0, 5.0)), stress }
   ground.draw_animal(edit frame, animal)
   expect frame.runs()[0][0].style.color == color
 }
@@ -195,9 +196,7 @@ test "only a rider's number can hide an animal that's still to be driven" (
 // Returns a day whose cattle are out of every wing's way.
 fn with_clear_ground(paddock: Paddock) -> Drive {
   var drive = Drive.new(1, paddock)
-  for id in 0..200 {
-    set_down(edit drive, Animal { id, spot: field.at(70.0, 21.0), heading: field.direction(0.0) })
-  }
+  for id in 0..200 { set_down(edit drive, steer_at(field.at(70.0, 21.0), id: id)) }
 
   drive
 }

@@ -2,7 +2,8 @@
 // believes.
 import math { tau }
 import random { Rng }
-import ./animal { Animal, CalfMemory }
+import ./animal { Animal }
+import ./cattle { cow_and_calf, facing, steer_at }
 import ./fences { Fences, Wing }
 import ./field { Spot, Vector, at, direction }
 import ./geometry { Corner }
@@ -98,16 +99,11 @@ fn check_that_she_gets_there(take cattle: List<Animal>, fences: Fences, edit rng
   expect cattle[0].spot.is_within(5000, cattle[1].spot)
 }
 
-fn check_in_thicket(fences: Fences, cow: Spot, last_seen: Spot, calf: Spot) {
+fn check_in_thicket(fences: Fences, start: Spot, last_seen: Spot, goal: Spot) {
   var rng = random.new(1)
   for degrees in 0..360 by 5 {
-    heading = direction(F64(degrees).to_radians())
-    mother = Animal { id: 0, spot: cow, heading, kind: :cow(CalfMemory { id: 1, last_seen }) }
-    check_that_she_gets_there(
-      [mother, Animal { id: 1, spot: calf, heading: direction(0.0), kind: :calf(0) }],
-      fences,
-      edit rng,
-    )
+    (cow, calf) = cow_and_calf(start, goal, last_seen, facing(degrees))
+    check_that_she_gets_there([cow, calf], fences, edit rng)
   }
 }
 
@@ -150,19 +146,16 @@ test "by any edge and in any crowd, a cow goes to her calf without stalling" (
   var rng = random.new(seed)
   for paddock in Paddock.all {
     fences = any_fences(paddock, edit rng)
-    (start, calf) = (by_an_edge(fences, edit rng), by_an_edge(fences, edit rng))
-    if pen_of(start, fences) != pen_of(calf, fences) { continue }
+    (start, goal) = (by_an_edge(fences, edit rng), by_an_edge(fences, edit rng))
+    if pen_of(start, fences) != pen_of(goal, fences) { continue }
 
     elsewhere = by_an_edge(fences, edit rng)
-    memory = CalfMemory { id: 1, last_seen: [start, calf, elsewhere][rng.below(3)] }
-    var cattle: List<Animal> = [
-      Animal { id: 0, spot: start, heading: any_way(edit rng), kind: :cow(memory) },
-      Animal { id: 1, spot: calf, heading: any_way(edit rng), kind: :calf(0) },
-    ]
-
+    last_seen = [start, goal, elsewhere][rng.below(3)]
+    (cow, calf) = cow_and_calf(start, goal, last_seen, any_way(edit rng))
+    var cattle: List<Animal> = [cow, Animal { ..calf, heading: any_way(edit rng) }]
     for id in 2..2 + crowd {
       spot = start.moved(any_way(edit rng) * rng.float() * 4.0)
-      cattle.push(Animal { id, spot, heading: any_way(edit rng) })
+      cattle.push(steer_at(spot, any_way(edit rng), id))
     }
 
     check_that_she_gets_there(cattle, fences, edit rng)

@@ -1,7 +1,8 @@
 // What the screen shows: the lines above and below the field, and how the wings look on it.
 import random
-import ./animal { Animal, CalfMemory }
+import ./animal { Animal }
 import ./app { set_down }
+import ./cattle { cow_and_calf }
 import ./fences { Wing }
 import ./field { Spot, at }
 import ./paddock { Paddock }
@@ -37,16 +38,8 @@ fn Player.gateway(edit self) -> Text {
 
 // Sets a calf down behind the north wing, and its mother, who has just seen it, beyond the gate.
 fn Player.part_a_pair(edit self) {
-  calf = @app.drive.herd.cattle.first_where(calf => calf.kind is :calf(_)) else panic("no calf")
-  :calf(id) = calf.kind else panic("it's a calf")
-  memory = CalfMemory { id: calf.id, last_seen: at(56.0, 4.0) }
-  set_down(edit @app, Animal { ..calf, spot: at(56.0, 4.0) })
-  set_down(edit @app, Animal {
-    id,
-    spot: at(62.0, 21.0),
-    heading: calf.heading,
-    kind: :cow(memory),
-  })
+  (cow, calf) = cow_and_calf(at(62.0, 21.0), at(56.0, 4.0))
+  for animal in [cow, calf] { set_down(edit @app, animal) }
 }
 
 test "the tally, the clock and all the keys fit on a small terminal" {
