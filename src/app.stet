@@ -1,7 +1,8 @@
 // What the player is doing with the drive. This module knows nothing about the screen or the keys.
 import ./drive { Drive, Gaucho }
-import ./fences { Fences, Refusal, Wing }
+import ./fences { Fences, Wing }
 import ./paddock { Paddock }
+import ./refusal { Refusal }
 
 const fast_ticks = 4
 
@@ -10,6 +11,10 @@ pub type Choice = rider(Gaucho) | all_riders | wing(Wing)
 
 pub type Dialog = help | leaving | paddocks
 
+// Why the last order was refused. `streak` counts the orders that have been refused since there was
+// last no notice, which tells a repeated refusal from the one that it replaces.
+pub data Notice { refusal: Refusal, streak: Size }
+
 pub type App {
   pub readonly herd_number: u32,
   pub readonly drive: Drive,
@@ -17,8 +22,7 @@ pub type App {
   pub dialog: Dialog? = none,
   pub is_paused: Bool = false,
   pub is_fast: Bool = false,
-  pub notice: Text = "",                 // why the last order was refused
-  pub readonly refusals: Size = 0,       // so far, which tells a repeated one from the last
+  pub readonly notice: Notice? = none,
   earlier_bests: [Int?; 4] = [none; 4],  // in the order of `Paddock`
 }
 
@@ -103,24 +107,24 @@ pub fn App.move_choice(edit self, east: i8, south: i8) {
       or every animal in @drive.herd.cattle { before.swings_clear_of(wing, tip, animal.spot) }
   }
 
-  @notice.clear()
   for gaucho in @chosen_riders() { @drive.riders[Int(gaucho)].move_post(east, south) }
   if @choice is :wing(wing) {
-    @drive.move_wing(wing, east, south) catch refusal { @refuse(explain(refusal)) }
+    @drive.move_wing(wing, east, south) catch refusal { return @refuse(refusal) }
   }
+
+  @clear_notice()
 }
 
 pub fn App.stretch_beats(edit self, east: i8, south: i8) {
-  @notice.clear()
+  var reason: Refusal? = none
   for gaucho in @chosen_riders() {
     @drive.riders[Int(gaucho)].stretch_beat(east, south) catch refusal {
       // If riders refuse for different reasons, the player is told of the edge.
-      match refusal {
-        :at_edge => @refuse("The beat is at the edge of the paddock.")
-        :too_long => if @notice.is_empty() { @refuse("A beat can't be any longer.") }
-      }
+      if reason != :beat_at_edge { reason = refusal }
     }
   }
+
+  if reason is some(refusal) { @refuse(refusal) } else { @clear_notice() }
 }
 
 pub fn App.clear_beats(edit self) {
@@ -129,7 +133,7 @@ pub fn App.clear_beats(edit self) {
 
 pub fn App.reset_wing(edit self, wing: Wing) {
   // Only this wing and the notice change: no post, beat or animal, and not the clock or its pace.
-  claim identical(self, App { ..old self, drive: @drive, notice: @notice, refusals: @refusals })
+  claim identical(self, App { ..old self, drive: @drive, notice: @notice })
   claim identical(@drive.herd, old @drive.herd) and @drive.riders == old @drive.riders
   claim @drive.ticks_left == old @drive.ticks_left
   spec before = old @drive.fences
@@ -140,25 +144,17 @@ pub fn App.reset_wing(edit self, wing: Wing) {
   // The wing goes back and leaves no notice, unless it would pass over an animal.
   spec start = Fences.new(before.paddock).tip(wing)
   claim if every animal in @drive.herd.cattle { before.swings_clear_of(wing, start, animal.spot) } {
-    @drive.fences.tip(wing) == start and @notice.is_empty()
+    @drive.fences.tip(wing) == start and @notice is none
   } else {
-    @drive.fences == before and not @notice.is_empty()
+    @drive.fences == before and @notice is not none
   }
 
-  @notice.clear()
-  @drive.reset_wing(wing) catch refusal { @refuse(explain(refusal)) }
+  @drive.reset_wing(wing) catch refusal { return @refuse(refusal) }
+  @clear_notice()
 }
 
-fn App.refuse(edit self, why: Str) {
-  @notice = why
-  @refusals += 1
+fn App.refuse(edit self, refusal: Refusal) {
+  @notice = Notice { refusal, streak: (@notice?.streak else 0) + 1 }
 }
 
-table explain(refusal: Refusal) -> Str {
-  :too_long          => "The wing won't reach any further."
-  :past_fence        => "The wing stays on this side of the fence."
-  :past_middle       => "The wing can't pass the middle of the gate."
-  :across(:water)    => "The wing can't cross the lagoon."
-  :across(:brush)    => "The wing can't cross the thicket."
-  :cattle_in_the_way => "There are cattle in the way."
-}
+pub fn App.clear_notice(edit self) { @notice = none }

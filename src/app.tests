@@ -1,5 +1,6 @@
 import ./animal { Animal }
 import ./field { Spot, at }
+import ./refusal { explain }
 
 // Only this module's tests may write an App's drive. See `set_down` in herd.tests.
 pub fn set_down(edit app: App, animal: Animal) { drive.set_down(edit app.drive, animal) }
@@ -63,7 +64,8 @@ test "whatever the orders, each beat has the shape it was given, as far as there
         app.stretch_beats(way.east, way.south)
         var told = List<Text>()
         for i in chosen { told.push(plans[i].stretch(way)) }
-        expect app.notice == ([at_edge, too_long].first_where(notice => told.has(notice)) else "")
+        shown = if app.notice is some(notice) { explain(notice.refusal) } else { "" }
+        expect shown == ([at_edge, too_long].first_where(notice => told.has(notice)) else "")
       }
       :clear => {
         app.clear_beats()

@@ -91,7 +91,7 @@ fn after_stride(take rider: Rider) -> Rider {
   rider
 }
 
-// Carries a wing's tip this many meters, or fails with a fences.Refusal.
+// Carries a wing's tip this many meters, or fails with a Refusal.
 pub fn Drive.move_wing(edit self, wing: Wing, east: i8, south: i8) {
   // Nothing but the wing moves, and a refusal changes nothing.
   claim identical(self, Drive { ..old self, fences: @fences })
@@ -115,7 +115,7 @@ pub fn Drive.move_wing(edit self, wing: Wing, east: i8, south: i8) {
   @fences.move_tip(wing, tip, @herd.cattle.map(animal => animal.spot))
 }
 
-// Puts a wing back where it began the day, or fails with a fences.Refusal.
+// Puts a wing back where it began the day, or fails with a Refusal.
 pub fn Drive.reset_wing(edit self, wing: Wing) {
   // Nothing but the wing moves, and a refusal changes nothing.
   claim identical(self, Drive { ..old self, fences: @fences })

@@ -2,7 +2,8 @@
 // brush.
 import ./field { Spot, fence_x, meter }
 import ./geometry { Corner, Rectangle, is_in_triangle, segments_meet }
-import ./paddock { Obstacle, Paddock }
+import ./paddock { Paddock }
+import ./refusal { Refusal }
 
 const max_wing_length = 24 * meter
 
@@ -11,8 +12,6 @@ const max_wing_length = 24 * meter
 const corner_room = 0.1
 
 pub type Wing = north | south
-
-pub type Refusal = too_long | past_fence | past_middle | across(Obstacle) | cattle_in_the_way
 
 pub type Fences { pub readonly paddock: Paddock, north_tip: Spot, south_tip: Spot }
   claim can_reach(@paddock, :north, @north_tip) and can_reach(@paddock, :south, @south_tip)
@@ -192,10 +191,10 @@ pub fn Fences.move_tip(edit self, wing: Wing, tip: Spot, cattle: [Spot]) {
     :south => tip.y < @paddock.gate().y
   }
 
-  if tip.x > fence_x { fail Refusal.past_fence }
-  if is_past_middle { fail Refusal.past_middle }
-  if not tip.is_within(max_wing_length, post) { fail Refusal.too_long }
-  if @paddock.obstacle_between(post, tip) is some(obstacle) { fail Refusal.across(obstacle) }
+  if tip.x > fence_x { fail Refusal.wing_past_fence }
+  if is_past_middle { fail Refusal.wing_past_middle }
+  if not tip.is_within(max_wing_length, post) { fail Refusal.wing_too_long }
+  if @paddock.obstacle_between(post, tip) is some(obstacle) { fail Refusal.wing_across(obstacle) }
   if cattle.any(spot => is_in_triangle(spot, post, @tip(wing), tip)) {
     fail Refusal.cattle_in_the_way
   }

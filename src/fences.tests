@@ -21,10 +21,10 @@ test "a wing stops a step through it or onto it, but not one around its tip" {
 test "a wing stays within its length, on its own side and in the near paddock" {
   var fences = Fences.new()
   fences.move_tip(:south, at(34.0, 24.0), [])
-  expect fences.move_tip(:south, at(33.0, 24.0), []) fails :too_long
-  expect fences.move_tip(:south, at(50.0, 20.0), []) fails :past_middle
-  expect fences.move_tip(:north, at(50.0, 22.0), []) fails :past_middle
-  expect fences.move_tip(:north, at(59.0, 10.0), []) fails :past_fence
+  expect fences.move_tip(:south, at(33.0, 24.0), []) fails :wing_too_long
+  expect fences.move_tip(:south, at(50.0, 20.0), []) fails :wing_past_middle
+  expect fences.move_tip(:north, at(50.0, 22.0), []) fails :wing_past_middle
+  expect fences.move_tip(:north, at(59.0, 10.0), []) fails :wing_past_fence
 }
 
 test "a wing can't be swung over an animal or run out through one, but can swing away" {
@@ -54,8 +54,8 @@ test "water stops a step onto its edge or across its corner, but not one beside 
 
 test "a wing is refused for the water after its other limits, but before cattle in the way" {
   var fences = Fences.new(:lagoon)
-  expect fences.move_tip(:north, at(30.0, 18.0), []) fails :too_long
-  expect fences.move_tip(:north, at(48.0, 22.0), []) fails :past_middle
-  expect fences.move_tip(:north, at(48.0, 18.0), [at(53.0, 17.0)]) fails :across(:water)
+  expect fences.move_tip(:north, at(30.0, 18.0), []) fails :wing_too_long
+  expect fences.move_tip(:north, at(48.0, 22.0), []) fails :wing_past_middle
+  expect fences.move_tip(:north, at(48.0, 18.0), [at(53.0, 17.0)]) fails :wing_across(:water)
   expect fences.move_tip(:north, at(52.0, 18.0), [at(53.0, 17.0)]) fails :cattle_in_the_way
 }

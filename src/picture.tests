@@ -139,7 +139,7 @@ type Spread = Int where 0 <= it <= 6
 // Opens each wing by this many meters, and runs it out until it meets the herd.
 fn Drive.run_wings_out(edit self, north: Spread, south: Spread) {
   @move_wing(:north, 0, i8(4 - north))
-  @move_wing(:south, 0, i8(south - 4)) catch :across(:brush) {}
+  @move_wing(:south, 0, i8(south - 4)) catch :wing_across(:brush) {}
   for wing in Wing.all {
     for _ in 0..9 {
       @move_wing(wing, -2, 0) catch _ { break }

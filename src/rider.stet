@@ -1,5 +1,6 @@
 // A gaucho, who rides to and fro between his post and the end of his beat.
 import ./field { Spot, fence_x, meter, tick_seconds }
+import ./refusal { Refusal }
 
 // How far a beat can reach from its post, along each axis.
 const beat_reach = 14 * meter
@@ -7,8 +8,6 @@ const beat_reach = 14 * meter
 // These are in meters a second.
 const walk = 3.0
 const trot = 6.0
-
-pub type Refusal = at_edge | too_long
 
 // The way from a post to the end of its beat, in millimeters.
 data Shape { east: Int = 0, south: Int = 0 }
@@ -89,8 +88,8 @@ pub fn Rider.stretch_beat(edit self, east: i8, south: i8) {
 
   end = shifted(@beat_end(), Int(east) * meter, Int(south) * meter)
   beat = Shape { east: end.x - @post.x, south: end.y - @post.y }
-  if end == @beat_end() { fail Refusal.at_edge }
-  if not beat.is_short() { fail Refusal.too_long }
+  if end == @beat_end() { fail Refusal.beat_at_edge }
+  if not beat.is_short() { fail Refusal.beat_too_long }
   @beat = beat
 }
 

@@ -31,7 +31,7 @@ test "a rider goes to and fro on his beat until it's cleared" {
 test "a beat is short, and moves with its post as far as the fence" {
   var rider = Rider.new(at(5.0, 21.0))
   rider.stretch_beat(0, 14)
-  expect rider.stretch_beat(0, 1) fails :too_long
+  expect rider.stretch_beat(0, 1) fails :beat_too_long
   rider.move_post(100, -2)
   expect (rider.post, rider.beat_end()) == (at(57.0, 19.0), at(57.0, 33.0))
 }

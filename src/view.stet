@@ -9,6 +9,7 @@ import ./field { ticks_per_second }
 import ./herd { head_count }
 import ./keys
 import ./picture
+import ./refusal { explain }
 
 const notice_time = 3s
 
@@ -26,8 +27,8 @@ pub fn show(edit app: App, palette: ColorSupport) {
   if app.is_running() and ui.every("tick", 1s / ticks_per_second) { app.advance() }
 
   // Each refusal has a timer of its own, even if its notice is the same as the last.
-  if not app.notice.is_empty() and ui.after("refusal {app.refusals}", notice_time) {
-    app.notice.clear()
+  if app.notice is some(notice) and ui.after("refusal {notice.streak}", notice_time) {
+    app.clear_notice()
   }
 }
 
@@ -70,7 +71,7 @@ fn latest_news(app: App) -> (Text, Color) {
   penned = cattle.count(animal => app.drive.fences.is_penned(animal.spot))
   searching = cattle.count(animal => animal.seeks_calf(app.drive.fences))
   walking = cattle.count(animal => animal.speed > 0.4)
-  if not app.notice.is_empty() { return (app.notice, picture.calm_color) }
+  if app.notice is some(notice) { return (explain(notice.refusal), picture.calm_color) }
   if circling > 0 {
     return ("{circling} circling! Back off and let them settle.", picture.circling_color)
   }
