@@ -1,6 +1,7 @@
 // What the player is doing with the drive. This module knows nothing about the screen or the keys.
 import ./drive { Drive, Gaucho }
-import ./fences { Fences, Wing }
+import ./fences { Fences, Wing, can_reach, starting_tip, stays_clear }
+import ./field { Spot, Vector }
 import ./paddock { Paddock }
 import ./refusal { Refusal }
 
@@ -107,11 +108,21 @@ pub fn App.move_choice(edit self, east: i8, south: i8) {
       or every animal in @drive.herd.cattle { before.swings_clear_of(wing, tip, animal.spot) }
   }
 
-  for gaucho in @chosen_riders() { @drive.riders[Int(gaucho)].move_post(east, south) }
-  if @choice is :wing(wing) {
-    @drive.move_wing(wing, east, south) catch refusal { return @refuse(refusal) }
+  // A chosen wing goes where it was sent if it may, and otherwise stays.
+  claim if old @choice is :wing(wing) {
+    before = old @drive.fences
+    goal = before.tip(wing).moved(Vector { x: F64(east), y: F64(south) })
+    may_go = can_reach(before.paddock, wing, goal)
+      and stays_clear(before.paddock, wing, goal)
+      and every animal in @drive.herd.cattle { before.swings_clear_of(wing, goal, animal.spot) }
+    if may_go { @drive.fences.tip(wing) == goal } else { @drive.fences == before }
   }
 
+  if @choice is :wing(wing) {
+    return @move_wing(wing, @drive.fences.tip(wing).moved(Vector { x: F64(east), y: F64(south) }))
+  }
+
+  for gaucho in @chosen_riders() { @drive.riders[Int(gaucho)].move_post(east, south) }
   @clear_notice()
 }
 
@@ -149,7 +160,11 @@ pub fn App.reset_wing(edit self, wing: Wing) {
     @drive.fences == before and @notice is not none
   }
 
-  @drive.reset_wing(wing) catch refusal { return @refuse(refusal) }
+  @move_wing(wing, starting_tip(@paddock(), wing))
+}
+
+fn App.move_wing(edit self, wing: Wing, goal: Spot) {
+  @drive.move_wing(wing, goal) catch refusal { return @refuse(refusal) }
   @clear_notice()
 }
 

@@ -1,7 +1,7 @@
 // One afternoon's work, from the first step until dusk or the last animal.
 import random { Rng }
 import ./fences { Fences, Wing, can_reach, stays_clear }
-import ./field { Vector, at, fence_x, ticks_per_second }
+import ./field { Spot, at, fence_x, ticks_per_second }
 import ./herd { Herd, head_count, is_fair_step, moved_by_sight }
 import ./paddock { Paddock }
 import ./rider { Rider }
@@ -91,8 +91,8 @@ fn after_stride(take rider: Rider) -> Rider {
   rider
 }
 
-// Carries a wing's tip this many meters, or fails with a Refusal.
-pub fn Drive.move_wing(edit self, wing: Wing, east: i8, south: i8) {
+// Carries a wing's tip to `goal`, or fails with a Refusal.
+pub fn Drive.move_wing(edit self, wing: Wing, goal: Spot) {
   // Nothing but the wing moves, and a refusal changes nothing.
   claim identical(self, Drive { ..old self, fences: @fences })
   claim @fences.paddock == (old @fences).paddock
@@ -104,36 +104,13 @@ pub fn Drive.move_wing(edit self, wing: Wing, east: i8, south: i8) {
 
   // The wing goes where it was sent, unless that's out of its reach, across water or brush, or
   // over one of the herd.
-  spec goal = (old @fences).tip(wing).moved(Vector { x: F64(east), y: F64(south) })
   claim if succeeds { @fences.tip(wing) == goal }
   claim succeeds
     == (can_reach(@fences.paddock, wing, goal)
       and stays_clear(@fences.paddock, wing, goal)
       and every animal in @herd.cattle { (old @fences).swings_clear_of(wing, goal, animal.spot) })
 
-  tip = @fences.tip(wing).moved(Vector { x: F64(east), y: F64(south) })
-  @fences.move_tip(wing, tip, @herd.cattle.map(animal => animal.spot))
-}
-
-// Puts a wing back where it began the day, or fails with a Refusal.
-pub fn Drive.reset_wing(edit self, wing: Wing) {
-  // Nothing but the wing moves, and a refusal changes nothing.
-  claim identical(self, Drive { ..old self, fences: @fences })
-  claim @fences.paddock == (old @fences).paddock
-  claim every other: Wing {
-    other == wing or @fences.tip(other) == (old @fences).tip(other)
-  }
-
-  claim if fails { @fences == old @fences }
-
-  // It stands as a new day's does, unless it would have been swung over one of the herd.
-  spec start = Fences.new((old @fences).paddock).tip(wing)
-  claim if succeeds { @fences.tip(wing) == start }
-  claim succeeds
-    == (every animal in @herd.cattle { (old @fences).swings_clear_of(wing, start, animal.spot) })
-
-  tip = Fences.new(@fences.paddock).tip(wing)
-  @fences.move_tip(wing, tip, @herd.cattle.map(animal => animal.spot))
+  @fences.move_tip(wing, goal, @herd.cattle.map(animal => animal.spot))
 }
 
 pub fn Drive.calm(self) -> Percent {

@@ -33,10 +33,7 @@ fn Drive.roll_up_idle_wings(edit self) {
     return
   }
 
-  for wing in Wing.all {
-    (east, south) = meters_between(@fences.tip(wing), @fences.gatepost(wing))
-    @move_wing(wing, east, south)
-  }
+  for wing in Wing.all { @move_wing(wing, @fences.gatepost(wing)) }
 }
 
 fn meters_between(from: Spot, to: Spot) -> (i8, i8) {
@@ -47,8 +44,8 @@ fn meters_between(from: Spot, to: Spot) -> (i8, i8) {
 // its own, as someone would who sat on a gatepost.
 fn played(seed: Int, manner: Manner) -> Drive {
   var drive = Drive.new(seed), counted = 0
-  drive.move_wing(:north, -7, -11)
-  drive.move_wing(:south, -7, 11)
+  drive.move_wing(:north, at(45.0, 3.0))
+  drive.move_wing(:south, at(45.0, 39.0))
   for tick in 0..day_ticks {
     if tick % 30 == 0 {
       drive.give_orders(manner)

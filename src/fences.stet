@@ -52,8 +52,18 @@ pub fn Fences.new(paddock: Paddock = :home) -> Fences {
 
   Fences {
     paddock,
-    north_tip: Spot { x: fence_x - 6 * meter, y: paddock.gate_north - 4 * meter },
-    south_tip: Spot { x: fence_x - 6 * meter, y: paddock.gate_south + 4 * meter },
+    north_tip: starting_tip(paddock, :north),
+    south_tip: starting_tip(paddock, :south),
+  }
+}
+
+pub fn starting_tip(paddock: Paddock, wing: Wing) -> Spot {
+  Spot {
+    x: fence_x - 6 * meter,
+    y: match wing {
+      :north => paddock.gate_north - 4 * meter
+      :south => paddock.gate_south + 4 * meter
+    },
   }
 }
 

@@ -115,7 +115,7 @@ fn is_calf(glyph: Char) -> Bool { is_one_of(glyph, ">v<^▷▽◁△⊃∪⊂∩
 
 test "an animal that stands beside a wing is still in the picture" {
   var drive = Drive.new(1)
-  drive.move_wing(:north, -14, 0)
+  drive.move_wing(:north, field.at(38.0, 14.0))
 
   // On a terminal of 80 by 24, it shares a cell with the wing.
   expect drive.herd.cattle[149].spot == field.at(41.024, 14.611)
@@ -126,7 +126,7 @@ test "a wing still shows where cattle stand beside it" {
   var drive = Drive.new(1)
   expect not styles_of(drawn(drive, 80, 21)).any(row => row.any(style => style.reverse))
 
-  drive.move_wing(:north, -14, 0)
+  drive.move_wing(:north, field.at(38.0, 14.0))
   frame = drawn(drive, 80, 21)
   expect frame.text().lines()[7].char_list()[39..41] == ['─', '─']
   expect styles_of(frame)[7][39..43].map(style => style.reverse) == [false, false, true, false]
@@ -136,13 +136,18 @@ type Columns = Int where 40 <= it <= 120
 type Rows = Int where 10 <= it <= 45
 type Spread = Int where 0 <= it <= 6
 
+// Moves a wing's tip by this many meters.
+fn Drive.shift_wing(edit self, wing: Wing, east: Int, south: Int) {
+  @move_wing(wing, @fences.tip(wing).moved(Vector { x: F64(east), y: F64(south) }))
+}
+
 // Opens each wing by this many meters, and runs it out until it meets the herd.
 fn Drive.run_wings_out(edit self, north: Spread, south: Spread) {
-  @move_wing(:north, 0, i8(4 - north))
-  @move_wing(:south, 0, i8(south - 4)) catch :wing_across(:brush) {}
+  @shift_wing(:north, 0, 4 - north)
+  @shift_wing(:south, 0, south - 4) catch :wing_across(:brush) {}
   for wing in Wing.all {
     for _ in 0..9 {
-      @move_wing(wing, -2, 0) catch _ { break }
+      @shift_wing(wing, -2, 0) catch _ { break }
     }
   }
 }
@@ -244,10 +249,10 @@ const rails = "─\u{2572}│\u{2571}"
 // short, so moves from there end at other places than moves from the start do.
 fn check_moved_wing(take drive: Drive, wing: Wing, move: Move, columns: Int, rows: Int) {
   if move.is_from_edge {
-    drive.move_wing(wing, 0, if wing is :north { -40 } else { 40 }) catch _ { return }
+    drive.shift_wing(wing, 0, if wing is :north { -40 } else { 40 }) catch _ { return }
   }
 
-  drive.move_wing(wing, i8(2 * move.east), i8(2 * move.south)) catch _ { return }
+  drive.shift_wing(wing, 2 * move.east, 2 * move.south) catch _ { return }
   check_wing(drive, wing, columns, rows)
 }
 
@@ -270,7 +275,7 @@ test "on 80 by 24, a wing is drawn truly wherever the keys can put it" {
 test "a wing that's drawn clear of the lagoon's corner is still unbroken" {
   (east, south, columns, rows) = each((-16, -4, 120, 26), (-16, -2, 120, 39), (-14, -2, 121, 57))
   var drive = with_clear_ground(:lagoon)
-  drive.move_wing(:north, i8(east), i8(south))
+  drive.shift_wing(:north, east, south)
   check_wing(drive, :north, columns, rows)
 }
 
@@ -291,8 +296,7 @@ test "on a larger terminal too, a wing is drawn truly" (
 test "the number of a rolled-up wing gives way to the cattle that pass, on the fence too" {
   set_time_limit(120s)
   var drive = Drive.new(1), passed = Set<Wing>()
-  drive.move_wing(:north, 6, 4)
-  drive.move_wing(:south, 6, -4)
+  for wing in Wing.all { drive.move_wing(wing, drive.fences.gatepost(wing)) }
   for second in 0..150 {
     if second % 3 == 0 {
       for edit rider in drive.riders { rider.move_post(1, 0) }
