@@ -1,6 +1,7 @@
 import ./animal { Mood }
 import ./cattle { cow_and_calf, steer_at }
 import ./paddock { Paddock }
+import ./wings { any_fences }
 
 // Puts this animal in the place of the one with its number.
 //
@@ -154,20 +155,12 @@ test "a cow doesn't give up her way to the gate when the thicket hides her calf 
   expect is_reunited_within(120, herd, fences)
 }
 
-// These keep a wing's tip where the keys can put it, and off the boundary, where it makes a pen.
-type TipColumn = Int where 17 <= it <= 29
-type TipRow = Int where 1 <= it <= 20
-
 test "a cow finds her calf anywhere in any paddock, however the wings are set" (
   paddock: Paddock,
   seed: Int,
-  tips: [(TipColumn, TipRow); 2],
 ) {
-  var fences = Fences.new(paddock), rng = random.new(seed)
-  for i, (column, row) in tips {
-    fences.move_tip(Wing.all[i], at(F64(2 * column), F64(2 * row)), []) catch _ {}
-  }
-
+  var rng = random.new(seed)
+  fences = any_fences(paddock, edit rng, may_pen: false)
   spots = List
     .filled_by(20, _ => at(36.0 + rng.float() * 30.0, rng.float() * 42.0))
     .filter(spot => fences.allow(spot, spot))

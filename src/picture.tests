@@ -3,6 +3,7 @@ import ./cattle { steer_at }
 import ./drive { set_down }
 import ./paddock { Paddock }
 import ./terminals { as_shown, cells_of, hue, is_green }
+import ./wings { any_fences, tip_places }
 
 fn drawn(drive: Drive, columns: Int, rows: Int, palette: ColorSupport = :true_color) -> Frame {
   var frame = Frame.new((columns, rows))
@@ -206,8 +207,9 @@ fn with_clear_ground(paddock: Paddock) -> Drive {
   drive
 }
 
-// Checks what's drawn of a wing, on a terminal of 80 by 24 or more.
-fn check_wing(drive: Drive, wing: Wing, columns: Int, rows: Int) {
+// Checks what's drawn of a wing with its tip here, on a terminal of 80 by 24 or more.
+fn check_wing(take drive: Drive, wing: Wing, tip: Spot, columns: Int, rows: Int) {
+  drive.move_wing(wing, tip)
   glyphs = drawn(drive, columns, rows).text().lines().map(line => line.char_list())
   number = ['4', '5'][Int(wing)]
   row = glyphs.find_where(line => line.has(number)) else panic("the number doesn't show")
@@ -245,38 +247,16 @@ fn joined_to(start: Cell, glyphs: [List<Char>]) -> List<Cell> {
 
 const rails = "─\u{2572}│\u{2571}"
 
-// Checks the wing after this move, unless it's refused. The south edge stops a tip a millimeter
-// short, so moves from there end at other places than moves from the start do.
-fn check_moved_wing(take drive: Drive, wing: Wing, move: Move, columns: Int, rows: Int) {
-  if move.is_from_edge {
-    drive.shift_wing(wing, 0, if wing is :north { -40 } else { 40 }) catch _ { return }
-  }
-
-  drive.shift_wing(wing, 2 * move.east, 2 * move.south) catch _ { return }
-  check_wing(drive, wing, columns, rows)
-}
-
-type PressesEast = Int where -9 <= it <= 3
-type PressesSouth = Int where -10 <= it <= 10
-data Move { is_from_edge: Bool, east: PressesEast, south: PressesSouth }
-
 test "on 80 by 24, a wing is drawn truly wherever the keys can put it" {
   set_time_limit(120s)
-  (drive, wing) = (with_clear_ground(each(Paddock.all)), each(Wing.all))
-  for is_from_edge in [false, true] {
-    for east in -9..=3 {
-      for south in -10..=10 {
-        check_moved_wing(drive, wing, Move { is_from_edge, east, south }, 80, 21)
-      }
-    }
-  }
+  (paddock, wing) = (each(Paddock.all), each(Wing.all))
+  drive = with_clear_ground(paddock)
+  for tip in tip_places(paddock, wing) { check_wing(drive, wing, tip, 80, 21) }
 }
 
 test "a wing that's drawn clear of the lagoon's corner is still unbroken" {
-  (east, south, columns, rows) = each((-16, -4, 120, 26), (-16, -2, 120, 39), (-14, -2, 121, 57))
-  var drive = with_clear_ground(:lagoon)
-  drive.shift_wing(:north, east, south)
-  check_wing(drive, :north, columns, rows)
+  (x, y, columns, rows) = each((36.0, 10.0, 120, 26), (36.0, 12.0, 120, 39), (38.0, 12.0, 121, 57))
+  check_wing(with_clear_ground(:lagoon), :north, field.at(x, y), columns, rows)
 }
 
 type WideColumns = Int where 80 <= it <= 200
@@ -284,13 +264,17 @@ type TallRows = Int where 21 <= it <= 70
 
 test "on a larger terminal too, a wing is drawn truly" (
   paddock: Paddock,
-  moves: [(Wing, Move); 8],
+  seed: Int,
   columns: WideColumns,
   rows: TallRows,
 ) {
   set_time_limit(120s)
   drive = with_clear_ground(paddock)
-  for (wing, move) in moves { check_moved_wing(drive, wing, move, columns, rows) }
+  var rng = random.new(seed)
+  for _ in 0..4 {
+    fences = any_fences(paddock, edit rng)
+    for wing in Wing.all { check_wing(drive, wing, fences.tip(wing), columns, rows) }
+  }
 }
 
 test "the number of a rolled-up wing gives way to the cattle that pass, on the fence too" {
@@ -483,11 +467,12 @@ test "water and brush fill their own cells, with marks that nothing else has, on
 
 test "a wing that passes close by water or brush isn't drawn across it" {
   (paddock, wing) = (each(Paddock.lagoon, Paddock.thicket), each(Wing.all))
-  tip = field.at(F64(2 * each(17..=29)), F64(2 * each(0..=21)))
   var fences = Fences.new(paddock)
-  fences.move_tip(wing, tip, []) catch _ { return }
-  ground = Ground { columns: 80, rows: 21, lateness: 0.0, chosen_riders: [], fences }
-  expect ground.wing_cells(wing).all(cell => ground.obstacle_at(cell) is none)
+  for tip in tip_places(paddock, wing) {
+    fences.move_tip(wing, tip, [])
+    ground = Ground { columns: 80, rows: 21, lateness: 0.0, chosen_riders: [], fences }
+    expect ground.wing_cells(wing).all(cell => ground.obstacle_at(cell) is none)
+  }
 }
 
 test "water and brush hide no rider, post or beat" {

@@ -10,6 +10,7 @@ import ./geometry { Corner }
 import ./instinct
 import ./paddock { Paddock }
 import ./player { Player, down, left, up }
+import ./wings { any_fences }
 
 // Where each cow has been, a tick at a time, for as long as she's been calm, over 11 m from every
 // rider and over 5 m from her calf.
@@ -55,19 +56,6 @@ pub fn pen_of(spot: Spot, fences: Fences) -> Wing? {
 }
 
 fn any_way(edit rng: Rng) -> Vector { direction(rng.float() * tau) }
-
-// Each tip is somewhere that the keys can put it.
-fn any_fences(paddock: Paddock, edit rng: Rng) -> Fences {
-  var fences = Fences.new(paddock)
-  for wing in Wing.all {
-    for _ in 0..3 {
-      tip = at(F64(34 + 2 * rng.below(13)), F64(2 * rng.below(22)))
-      fences.move_tip(wing, tip, []) catch _ {}
-    }
-  }
-
-  fences
-}
 
 // Returns open ground from a millimeter to a few meters off a wing, the fence, water or brush.
 fn by_an_edge(fences: Fences, edit rng: Rng) -> Spot {
