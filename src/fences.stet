@@ -1,15 +1,11 @@
 // What stands in an animal's way: the fence, a movable wing on each gatepost, and any water or
 // brush.
 import ./field { Spot, fence_x, meter }
-import ./geometry { Corner, Rectangle, is_in_triangle, segments_meet }
+import ./geometry { is_in_triangle, segments_meet }
 import ./paddock { Paddock }
 import ./refusal { Refusal }
 
 const max_wing_length = 24 * meter
-
-// On her way around water or brush, a cow aims this many meters clear of each corner and each
-// wing's tip. It's little, since the one may be close to the other.
-const corner_room = 0.1
 
 pub type Wing = north | south
 
@@ -110,77 +106,6 @@ pub fn Fences.is_penned(self, spot: Spot) -> Bool {
     corner = Spot { x: fence_x, y: tip.y }
     tip.is_on_boundary() and is_in_triangle(spot, @gatepost(wing), tip, corner)
   })
-}
-
-// Returns where to head for next, to reach `goal` by way of the gate and around what's in
-// the way.
-pub fn Fences.waypoint(self, from: Spot, goal: Spot) -> Spot {
-  target = @target(from, goal)
-  if @paddock.obstacle is some(obstacle) and @way_around(obstacle.area, from, target) is some(way) {
-    return way
-  }
-
-  is_north = from.y < @paddock.gate().y
-  nearest_first: [Wing; 2] = if is_north { [:north, :south] } else { [:south, :north] }
-  for wing in nearest_first {
-    if segments_meet(from, target, @gatepost(wing), @tip(wing)) { return @past_tip(wing) }
-  }
-
-  target
-}
-
-// Whether a way to `goal` can be found, around this area and the wings.
-pub fn Fences.has_way(self, area: Rectangle, from: Spot, goal: Spot) -> Bool {
-  @way_around(area, from, @target(from, goal)) is not none
-}
-
-// Returns `goal`, or the gate if that has to come first.
-fn Fences.target(self, from: Spot, goal: Spot) -> Spot {
-  if from.is_beyond_gate() == goal.is_beyond_gate() { return goal }
-  way_through_gate(from, @paddock)
-}
-
-fn Fences.past_tip(self, wing: Wing) -> Spot {
-  @tip(wing).moved(@gatepost(wing).direction_to(@tip(wing)) * 1.5)
-}
-
-// Returns a spot just past the tip on each side. One that's in line with the wing wouldn't do,
-// since rounding can hide it from a cow who's pressed against the wing.
-fn Fences.beside_tip(self, wing: Wing) -> List<Spot> {
-  out = @gatepost(wing).direction_to(@tip(wing)) * corner_room
-  [@tip(wing).moved(out + out.perpendicular()), @tip(wing).moved(out - out.perpendicular())]
-}
-
-// Returns the end of the first leg of the shortest way to `target`, if there's a way. The wings and
-// the area are planned for together, since the way around one may lead into another.
-fn Fences.way_around(self, area: Rectangle, from: Spot, target: Spot) -> Spot? {
-  if @allow(from, target) { return target }
-
-  // This works back from the target, and takes the turning point that's nearest to it each time.
-  turns = Corner.all.map(corner => area.outside(corner, corner_room))
-    + Wing.all.flat_map(wing => @beside_tip(wing))
-  var open = turns.map(spot => (spot, @leg(spot, target)))
-  var way: Spot? = none, shortest = F64.infinity()
-  while open.find_min_by(turn => turn.1) is some(nearest) {
-    (spot, rest) = open.swap_remove(nearest)
-    length = @leg(from, spot) + rest
-    if length < shortest { (way, shortest) = (spot, length) }
-    for edit turn in open { turn.1 = min(turn.1, @leg(turn.0, spot) + rest) }
-  }
-
-  way
-}
-
-// Returns the length of a straight walk, which is endless if something is in the way.
-fn Fences.leg(self, from: Spot, to: Spot) -> F64 {
-  if @allow(from, to) { from.distance_to(to) } else { F64.infinity() }
-}
-
-// First line up with the gate, and then go straight through it.
-fn way_through_gate(from: Spot, paddock: Paddock) -> Spot {
-  own_side = if from.is_beyond_gate() { meter } else { -meter }
-  is_lined_up = paddock.is_level_with_gate(from) and (from.x - fence_x).abs() < 3 * meter
-  Spot { x: if is_lined_up { fence_x - own_side } else { fence_x + own_side }, y: paddock.gate().y }
 }
 
 // Carries a wing's free end to `tip`, or fails with a Refusal.

@@ -6,6 +6,7 @@ import ./field { Spot, Vector, direction, meter, middle_of, tick_seconds, ticks_
 import ./gait
 import ./geometry { Corner }
 import ./paddock { Paddock }
+import ./route
 
 // An animal's personal space. A rider who's further off than this many meters doesn't move it.
 pub const flight_zone = 11.0
@@ -235,7 +236,10 @@ fn next_search(cow: Animal, calf: CalfMemory, fences: Fences) -> Corner? {
   }
 
   if calf.ticks_unseen < round_ticks { return none }
-  if cow.misses_calf(fences) and fences.has_way(cover, cow.spot, calf.last_seen) { return none }
+  if cow.misses_calf(fences) and route.can_plan(fences, cover, cow.spot, calf.last_seen) {
+    return none
+  }
+
   Corner.all.min_by(corner => cover.outside(corner, 0.0).distance_to(calf.last_seen))
 }
 
@@ -257,7 +261,7 @@ fn seek_calf(animal: Animal, fences: Fences) -> Vector? {
   if is_looking_around(calf, fences.paddock) { return animal.heading.perpendicular() }
   if not animal.misses_calf(fences) { return none }
   goal = where_to_look(calf, fences.paddock)
-  animal.spot.direction_to(fences.waypoint(animal.spot, goal)) * 1.4
+  animal.spot.direction_to(route.waypoint(fences, animal.spot, goal)) * 1.4
 }
 
 // A cow's calf comes before the rest of the herd.
