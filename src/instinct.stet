@@ -1,12 +1,11 @@
 // What an animal does about what it sees. Each instinct gives an urge, which is a velocity in
-// meters a second, and the animal follows their sum.
-import ./animal { Animal, CalfMemory, Sight, Turn, unseen_cattle_are_not_noticed }
+// meters a second. An animal usually follows their sum, but one urge takes over while it's circling
+// or turning back, or is a cow who's free to seek her calf. `decide` chooses among those.
+import ./animal { Animal, Sight, Turn, unseen_cattle_are_not_noticed }
 import ./fences { Fences }
-import ./field { Spot, Vector, direction, meter, middle_of, tick_seconds, ticks_per_second }
+import ./field { Spot, Vector, direction, meter, middle_of, tick_seconds }
 import ./gait
-import ./geometry { Corner }
-import ./paddock { Paddock }
-import ./route
+import ./search
 
 // An animal's personal space. A rider who's further off than this many meters doesn't move it.
 pub const flight_zone = 11.0
@@ -22,15 +21,6 @@ const tolerated_pressure = 0.6
 const startling_pressure = 0.75
 
 const turn_ticks = 14
-
-// A cow looks around when her calf has been out of sight for this long.
-const patience_ticks = 6 * ticks_per_second
-
-// Her patience, and then the time that it takes her to turn a full circle.
-const round_ticks = patience_ticks + 22
-
-// A cow who's searching aims this many meters clear of the thicket's corners.
-const search_room = 0.7
 
 // Returns the animal a tick later. `whim`, from -1 to 1, is which way it feels like wandering.
 pub fn next(animal: Animal, riders: [Spot], cattle: [Animal], fences: Fences, whim: F64) -> Animal {
@@ -117,36 +107,43 @@ fn react(before: Animal, sight: Sight, fences: Fences, whim: F64) -> Animal {
   claim result.spot == before.spot or fences.allow(before.spot, result.spot)
 
   var animal = before
-  watch_calf(edit animal, sight, fences)
+  search.watch_calf(edit animal, sight, fences)
   animal.stress = next_stress(animal, sight)
   animal.pivot = next_pivot(animal, sight)
   animal.turning_back = turn_back(animal, sight)
 
-  // A cow who's free to seek her calf heeds nothing else, since other urges could cancel that one.
-  if is_free(animal, sight) and seek_calf(animal, fences) is some(own_urge) {
-    gait.walk_straight(edit animal, own_urge, fences)
-  } else {
-    gait.walk(edit animal, urge(animal, sight, fences, whim), fences)
+  match decide(animal, sight, fences, whim) {
+    :walk(urge) => gait.walk(edit animal, urge, fences)
+    :seek_calf(urge) => gait.walk_straight(edit animal, urge, fences)
   }
 
   animal
 }
 
-// It isn't circling or turning back, and no rider is pressing it.
-fn is_free(animal: Animal, sight: Sight) -> Bool {
-  animal.pivot is none
-    and animal.turning_back is none
-    and not sight.riders.any(rider => pressure(animal, rider) > 0.0)
-}
+type Intent = walk(Vector) | seek_calf(Vector)
 
-fn urge(animal: Animal, sight: Sight, fences: Fences, whim: F64) -> Vector {
-  if animal.pivot is some(pivot) { return circle(animal, pivot) + keep_apart(animal, sight) }
-  if animal.turning_back is some(turn) { return turn.heading }
-  yield_to_riders(animal, sight)
-    + companionship(animal, sight, fences)
+fn decide(animal: Animal, sight: Sight, fences: Fences, whim: F64) -> Intent {
+  if animal.pivot is some(pivot) {
+    return :walk(circle(animal, pivot) + keep_apart(animal, sight))
+  }
+
+  if animal.turning_back is some(turn) { return :walk(turn.heading) }
+
+  // A cow whom no rider is pressing heeds only her calf, since other urges could cancel that one.
+  calf_urge = search.seek_calf(animal, fences)
+  if calf_urge is some(urge) and not is_pressed(animal, sight) { return :seek_calf(urge) }
+
+  // If she is pressed, her calf still takes the place of her companions.
+  sum = yield_to_riders(animal, sight)
+    + (calf_urge else companionship(animal, sight))
     + keep_apart(animal, sight)
     + mind_the_gate(animal.spot, fences.paddock.gate())
     + graze(animal, whim)
+  :walk(sum)
+}
+
+fn is_pressed(animal: Animal, sight: Sight) -> Bool {
+  sight.riders.any(rider => pressure(animal, rider) > 0.0)
 }
 
 // This rises from 0 at the edge of the flight zone to 1 at the animal itself.
@@ -215,58 +212,7 @@ fn yield_to_riders(animal: Animal, sight: Sight) -> Vector {
   total
 }
 
-fn watch_calf(edit animal: Animal, sight: Sight, fences: Fences) {
-  :cow(memory) = animal.kind else return
-  animal.kind = :cow(match sight.cattle.first_where(other => other.id == memory.id) {
-    some(calf) => CalfMemory { id: memory.id, last_seen: calf.spot }
-    none => CalfMemory {
-      ..memory,
-      ticks_unseen: memory.ticks_unseen + 1,
-      search: next_search(animal, memory, fences),
-    }
-  })
-}
-
-// If a cow has looked around, and has come to where she last saw her calf or has no way there, it
-// must be behind the thicket. So she goes around that, from the nearest corner.
-fn next_search(cow: Animal, calf: CalfMemory, fences: Fences) -> Corner? {
-  cover = try fences.paddock.cover()
-  if calf.search is some(corner) {
-    return if cover.is_off(corner, cow.spot) { corner.next() } else { corner }
-  }
-
-  if calf.ticks_unseen < round_ticks { return none }
-  if cow.misses_calf(fences) and route.can_plan(fences, cover, cow.spot, calf.last_seen) {
-    return none
-  }
-
-  Corner.all.min_by(corner => cover.outside(corner, 0.0).distance_to(calf.last_seen))
-}
-
-// On open ground a calf can only be in her blind spot, so she turns until she sees it. Where it may
-// be hidden, she turns once in each round, and walks on in between.
-fn is_looking_around(calf: CalfMemory, paddock: Paddock) -> Bool {
-  ticks = if paddock.cover() is none { calf.ticks_unseen } else { calf.ticks_unseen % round_ticks }
-  ticks > patience_ticks
-}
-
-fn where_to_look(calf: CalfMemory, paddock: Paddock) -> Spot {
-  (some(cover), some(corner)) = (paddock.cover(), calf.search) else return calf.last_seen
-  cover.outside(corner, search_room)
-}
-
-// Returns a cow's urge to look around for her calf or to go to it, if she has one.
-fn seek_calf(animal: Animal, fences: Fences) -> Vector? {
-  :cow(calf) = animal.kind else return none
-  if is_looking_around(calf, fences.paddock) { return animal.heading.perpendicular() }
-  if not animal.misses_calf(fences) { return none }
-  goal = where_to_look(calf, fences.paddock)
-  animal.spot.direction_to(route.waypoint(fences, animal.spot, goal)) * 1.4
-}
-
-// A cow's calf comes before the rest of the herd.
-fn companionship(animal: Animal, sight: Sight, fences: Fences) -> Vector {
-  if seek_calf(animal, fences) is some(own_urge) { return own_urge }
+fn companionship(animal: Animal, sight: Sight) -> Vector {
   follow(animal, sight) + keep_company(animal, sight) + stay_by_mother(animal, sight)
 }
 

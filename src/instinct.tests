@@ -1,4 +1,4 @@
-import ./animal { Kind }
+import ./animal { CalfMemory, Kind }
 import ./cattle { cow_and_calf, east, facing, steer_at }
 import ./field { at }
 import ./paddock { Paddock }
