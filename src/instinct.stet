@@ -20,6 +20,17 @@ const tolerated_pressure = 0.6
 // That of one rider at 2.75 m.
 const startling_pressure = 0.75
 
+// These are the stress that's gained each second, for each unit of its cause.
+const excess_rate = 0.4  // pressure beyond what's tolerated
+const shock_rate = 5.0   // one rider's pressure beyond what startles
+const alarm_rate = 0.8   // stress that's still to be caught from a neighbor
+
+// An animal catches at most this share of a neighbor's stress.
+const alarm_share = 0.88
+
+// This much stress fades each second.
+const settling_rate = 0.04
+
 const turn_ticks = 14
 
 // Returns the animal a tick later. `whim`, from -1 to 1, is which way it feels like wandering.
@@ -158,14 +169,14 @@ fn next_stress(animal: Animal, sight: Sight) -> F64 {
   var alarm = 0.0
   for other in sight.cattle {
     if other.stress > animal.stress and animal.spot.distance_to(other.spot) < following_range {
-      alarm = max(alarm, other.stress * 0.88 - animal.stress)
+      alarm = max(alarm, other.stress * alarm_share - animal.stress)
     }
   }
 
   // A little too close leaves the player time to notice, and riding into the herd doesn't.
   shock = sight.riders.sum(rider => max(pressure(animal, rider) - startling_pressure, 0.0))
-  fright = excess * 0.4 + shock * 5.0
-  (animal.stress + (fright + alarm * 0.8 - 0.04) * tick_seconds).clamp(0.0, 1.0)
+  change = excess * excess_rate + shock * shock_rate + alarm * alarm_rate - settling_rate
+  (animal.stress + change * tick_seconds).clamp(0.0, 1.0)
 }
 
 // A frightened animal circles around the middle of the cattle that it sees. If some of those are
