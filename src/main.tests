@@ -67,7 +67,7 @@ fn ground_color(term: Str, column: Int) -> tui.Color {
   (before_leaving_screen, _) = first_look("1").cut_bytes("\x1b[?1049l")
   var screen = tui.Pane.new(80, 24, 0)
   _ = screen.push(before_leaving_screen)
-  cells_of(screen.frame(0))[1][column].1.background
+  cells_of(screen.frame(0))[1][column].style.background
 }
 
 test "the ground suits the terminal's colors" {

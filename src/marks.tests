@@ -5,14 +5,14 @@ import extra/tui { Style }
 import ./field { Spot, at }
 import ./paddock { Paddock }
 import ./player { Player, right }
-import ./terminals { as_shown, cells_of, hue }
+import ./terminals { Mark, as_shown, cells_of, hue }
 
 // Returns the row and the column of a spot, on a screen of 80 by 24.
 fn place_of(spot: Spot) -> (Int, Int) { (1 + spot.y / 2000, spot.x / 1000) }
 
 // An animal's mark is the same whatever ground it stands on.
-fn without_ground(cell: (Char, Style)) -> (Char, Style) {
-  (cell.0, Style { ..cell.1, background: :usual })
+fn without_ground(mark: Mark) -> Mark {
+  Mark { ..mark, style: Style { ..mark.style, background: :usual } }
 }
 
 fn Player.among_circling_cattle(palette: ColorSupport) -> Player {
@@ -28,11 +28,11 @@ test "calm, uneasy, circling and blind cattle have four looks, and the help show
   var player = Player.among_circling_cattle(palette)
   (cattle, cruz) = (player.app.drive.herd.cattle, player.app.drive.riders[1].spot)
   screen = cells_of(as_shown(player.frame(), palette))
-  var looks = List.filled(4, List<(Char, Style)>())
+  var looks = List.filled(4, List<Mark>())
   for animal in cattle {
     (row, column) = place_of(animal.spot)
     is_alone = cattle.count(other => place_of(other.spot) == (row, column)) == 1
-    if not is_alone or screen[row][column].0 is '!' | '2' { continue }
+    if not is_alone or screen[row][column].glyph is '!' | '2' { continue }
 
     is_blind = animal.spot.distance_to(cruz) < 11.0 and not animal.can_see(cruz, :home)
     kind = if animal.mood() is :calm and is_blind { 3 } else { Int(animal.mood()) }
@@ -57,7 +57,7 @@ test "with 16 colors, no yellow animal stands on yellow ground" {
   expect player.app.drive.herd.cattle.any(animal => animal.mood() is :uneasy)
   for animal in player.app.drive.herd.cattle {
     (row, column) = place_of(animal.spot)
-    (_, style) = screen[row][column]
+    style = screen[row][column].style
     expect hue(style.color) != hue(style.background)
   }
 }

@@ -2,7 +2,7 @@ import ./animal { Kind }
 import ./cattle { steer_at }
 import ./drive { set_down }
 import ./paddock { Paddock }
-import ./terminals { as_shown, cells_of, hue, is_green }
+import ./terminals { Mark, as_shown, cells_of, hue, is_green }
 import ./wings { any_fences, tip_places }
 
 fn drawn(drive: Drive, columns: Int, rows: Int, palette: ColorSupport = :true_color) -> Frame {
@@ -18,27 +18,26 @@ test "the fence has one gap, and the riders, wings and cattle are all in the pic
     (Paddock.lagoon, "#########   #########"),
     (Paddock.thicket, "###   ###############"),
   )
-  text = drawn(Drive.new(1, paddock), 80, 21).text()
-  fence =
-    text.lines().map(line => if line.char_list().get(58) is some('╫' | '█') { "#" } else { " " })
-  expect fence.join("") == expected
-  expect ["1", "2", "3", "4", "5"].all(key => text.count(key) == 1)
-  expect text.char_list().count(glyph => "→↘↓↙←↖↑↗>v<^".char_list().has(glyph)) > 180
+  cells = cells_of(drawn(Drive.new(1, paddock), 80, 21))
+  expect cells.map(row => if row[58].glyph is '╫' | '█' { "#" } else { " " }).join("") == expected
+  marks = cells.join([])
+  expect "12345".chars.all(key => marks.count(mark => mark.glyph == key) == 1)
+  expect marks.count(mark => is_one_of(mark.glyph, "→↘↓↙←↖↑↗>v<^")) > 180
 }
 
 test "an animal is drawn the way it faces, and marked if the rider is in its blind spot" {
   ground = Ground { columns: 2, rows: 1, lateness: 0.0, chosen_riders: [field.at(5.0, 5.0)] }
   (degrees, glyph, color) = each(
-    (0.0, "⇨", unaware_color),
-    (90.0, "↓", calm_color),
-    (180.0, "←", calm_color),
-    (-45.0, "↗", calm_color),
+    (0.0, '⇨', unaware_color),
+    (90.0, '↓', calm_color),
+    (180.0, '←', calm_color),
+    (-45.0, '↗', calm_color),
   )
   var frame = Frame.new((2, 1))
   heading = field.direction(F64(degrees).to_radians())
   ground.draw_animal(edit frame, steer_at(field.at(10.0, 5.0), heading))
-  run = frame.runs()[0][0]
-  expect run.text == glyph and run.style.color == color
+  mark = cells_of(frame)[0][0]
+  expect mark.glyph == glyph and mark.style.color == color
 }
 
 test "an animal is marked if the thicket hides the rider from it" {
@@ -50,29 +49,15 @@ test "an animal is marked if the thicket hides the rider from it" {
 }
 
 // On a frame of 80 by 42, each cell is one meter square.
-fn glyph_at(frame: Frame, spot: Spot) -> Char {
-  frame.text().lines()[spot.y / 1000].char_list()[spot.x / 1000]
-}
-
-// Returns each cell's style, by row and then by column.
-fn styles_of(frame: Frame) -> List<List<Style>> {
-  frame.runs().map(row => row.flat_map(run => List.filled(run.text.char_count(), run.style)))
-}
-
-fn background_at(frame: Frame, spot: Spot) -> Color {
-  styles_of(frame)[spot.y / 1000][spot.x / 1000].background
-}
-
 test "a rider and his ring are drawn where he is, and not at his post" {
   var drive = Drive.new(1)
   drive.riders[1].move_post(46, 0)
-  frame = drawn(drive, 80, 42)
-  expect glyph_at(frame, field.at(3.0, 21.0)) == '2'
-  expect glyph_at(frame, field.at(49.0, 21.0)) == '●'
+  cells = cells_of(drawn(drive, 80, 42))
+  expect cells[21][3].glyph == '2' and cells[21][49].glyph == '●'
 
-  grass = background_at(frame, field.at(30.0, 0.0))
-  (x, is_in_ring) = each((13.0, true), (14.0, false), (48.0, false))
-  expect (background_at(frame, field.at(x, 21.0)) != grass) == is_in_ring
+  grass = cells[0][30].style.background
+  (x, is_in_ring) = each((13, true), (14, false), (48, false))
+  expect (cells[21][x].style.background != grass) == is_in_ring
 }
 
 test "an uneasy or circling animal has its own color" {
@@ -81,7 +66,7 @@ test "an uneasy or circling animal has its own color" {
   var frame = Frame.new((2, 1))
   animal = Animal { ..steer_at(field.at(10.0, 5.0)), stress }
   ground.draw_animal(edit frame, animal)
-  expect frame.runs()[0][0].style.color == color
+  expect cells_of(frame)[0][0].style.color == color
 }
 
 test "a cow is marked once she misses her calf" {
@@ -94,7 +79,7 @@ test "a cow is marked once she misses her calf" {
   for _ in 0..200 { drive.tick() }
   cow = drive.herd.cattle.first_where(cow => cow.misses_calf(drive.fences) and cow.pivot is none)
     else panic("riding into the herd parted no cow from her calf")
-  expect glyph_at(drawn(drive, 80, 42), cow.spot) == '!'
+  expect cells_of(drawn(drive, 80, 42))[cow.spot.y / 1000][cow.spot.x / 1000].glyph == '!'
 }
 
 test "a frame of any size can be drawn" {
@@ -120,17 +105,17 @@ test "an animal that stands beside a wing is still in the picture" {
 
   // On a terminal of 80 by 24, it shares a cell with the wing.
   expect drive.herd.cattle[149].spot == field.at(41.024, 14.611)
-  expect is_animal(drawn(drive, 80, 21).text().lines()[7].char_list()[41])
+  expect is_animal(cells_of(drawn(drive, 80, 21))[7][41].glyph)
 }
 
 test "a wing still shows where cattle stand beside it" {
   var drive = Drive.new(1)
-  expect not styles_of(drawn(drive, 80, 21)).any(row => row.any(style => style.reverse))
+  expect not cells_of(drawn(drive, 80, 21)).any(row => row.any(mark => mark.style.reverse))
 
   drive.move_wing(:north, field.at(38.0, 14.0))
-  frame = drawn(drive, 80, 21)
-  expect frame.text().lines()[7].char_list()[39..41] == ['─', '─']
-  expect styles_of(frame)[7][39..43].map(style => style.reverse) == [false, false, true, false]
+  row = cells_of(drawn(drive, 80, 21))[7]
+  expect row[39..41].map(mark => mark.glyph) == ['─', '─']
+  expect row[39..43].map(mark => mark.style.reverse) == [false, false, true, false]
 }
 
 type Columns = Int where 40 <= it <= 120
@@ -157,15 +142,15 @@ fn Drive.run_wings_out(edit self, north: Spread, south: Spread) {
 // Returns the wings that have an animal there.
 fn check_wing_tips(drive: Drive, columns: Columns, rows: Rows) -> List<Wing> {
   ground = Ground { columns, rows, lateness: 0.0, chosen_riders: [], fences: drive.fences }
-  frame = drawn(drive, columns, rows)
+  cells = cells_of(drawn(drive, columns, rows))
   var occupied = List<Wing>()
   for wing in Wing.all {
     tip = ground.tip_cell(wing)
     if drive.riders.any(rider => ground.cell_of(rider.spot) == tip) { continue }
 
-    glyph = frame.text().lines()[tip.row].char_list()[tip.column]
+    Mark { glyph, style } = cells[tip.row][tip.column]
     if drive.herd.cattle.any(animal => ground.cell_of(animal.spot) == tip) {
-      expect is_animal(glyph) and styles_of(frame)[tip.row][tip.column].reverse
+      expect is_animal(glyph) and style.reverse
       occupied.push(wing)
     } else {
       expect glyph == ['4', '5'][Int(wing)]
@@ -189,10 +174,10 @@ test "only a rider's number can hide an animal that's still to be driven" (
   drive.riders[1].stretch_beat(12, 6)
 
   ground = Ground { columns, rows, lateness: 0.0, chosen_riders: [] }
-  glyphs = drawn(drive, columns, rows).text().lines().map(line => line.char_list())
+  cells = cells_of(drawn(drive, columns, rows))
   for animal in drive.herd.cattle {
     cell = ground.cell_of(animal.spot)
-    glyph = glyphs[cell.row][cell.column]
+    glyph = cells[cell.row][cell.column].glyph
     expect is_animal(glyph) or glyph is '1'..='3'
   }
 
@@ -210,34 +195,35 @@ fn with_clear_ground(paddock: Paddock) -> Drive {
 // Checks what's drawn of a wing with its tip here, on a terminal of 80 by 24 or more.
 fn check_wing(take drive: Drive, wing: Wing, tip: Spot, columns: Int, rows: Int) {
   drive.move_wing(wing, tip)
-  glyphs = drawn(drive, columns, rows).text().lines().map(line => line.char_list())
+  cells = cells_of(drawn(drive, columns, rows))
   number = ['4', '5'][Int(wing)]
-  row = glyphs.find_where(line => line.has(number)) else panic("the number doesn't show")
+  row = cells.find_where(marks => marks.any(mark => mark.glyph == number))
+    else panic("the number doesn't show")
 
   // The edge of the field has a part of the wing just when its tip is there.
   edge = [0, rows - 1][Int(wing)]
   is_shut = drive.fences.tip(wing).y is 0 | 41_999
   expect (row == edge) == is_shut
-  expect is_shut or not glyphs[edge].any(glyph => is_one_of(glyph, rails))
+  expect is_shut or not cells[edge].any(mark => is_one_of(mark.glyph, rails))
 
   // Timber leads from its number to its own gatepost, which the number may be on.
-  column = glyphs[row].find(number) else panic("it's in this row")
+  column = cells[row].find_where(mark => mark.glyph == number) else panic("it's in this row")
   post = drive.fences.gatepost(wing)
   post_y = if wing is :north { post.y - 1 } else { post.y }
   post_cell = Cell { column: 58 * columns / 80, row: post_y * rows / 42_000 }
-  expect glyphs[post_cell.row][post_cell.column] is '█' | '4' | '5'
-  expect joined_to(Cell { column, row }, glyphs).has(post_cell)
+  expect cells[post_cell.row][post_cell.column].glyph is '█' | '4' | '5'
+  expect joined_to(Cell { column, row }, cells).has(post_cell)
 }
 
 // Returns the cells of timber that are joined to this one, side to side or corner to corner.
-fn joined_to(start: Cell, glyphs: [List<Char>]) -> List<Cell> {
+fn joined_to(start: Cell, cells: [List<Mark>]) -> List<Cell> {
   var found: List<Cell> = [start], done = 0
   while found.get(done) is some(cell) {
     done += 1
     for row in cell.row - 1..=cell.row + 1 {
       for column in cell.column - 1..=cell.column + 1 {
-        glyph = glyphs.get(row)?.get(column) else continue
-        if is_one_of(glyph, rails + "╫█") { found.push_unique(Cell { column, row }) }
+        mark = cells.get(row)?.get(column) else continue
+        if is_one_of(mark.glyph, rails + "╫█") { found.push_unique(Cell { column, row }) }
       }
     }
   }
@@ -308,16 +294,11 @@ type Second = Int where 0 <= it <= 300
 fn Ground.grass_as_seen(self) -> List<List<(Color, Char)>> {
   var frame = Frame.new((@columns, @rows))
   @draw_grass(edit frame)
-  as_shown(frame, @palette).runs().map(row => {
-    var cells = row.flat_map(run => {
-      Style { color, background, .. } = run.style
-      is_legible = color != background or color is :usual
-      run.text.char_list().map(glyph => (background, if is_legible { glyph } else { ' ' }))
-    })
-
-    cells.grow_to(@columns, (:usual, ' '))  // A row's runs leave off the blanks at its end.
-    cells
-  })
+  cells_of(as_shown(frame, @palette)).map(row => row.map(mark => {
+    Style { color, background, .. } = mark.style
+    is_legible = color != background or color is :usual
+    (background, if is_legible { mark.glyph } else { ' ' })
+  }))
 }
 
 test "the whole edge of a ring shows, on any terminal and at any hour" (
@@ -367,7 +348,7 @@ fn mark_as_seen(
   eighths: Int,
   spot: Spot,
   palette: ColorSupport,
-) -> (Char, Style) {
+) -> Mark {
   heading = field.direction(F64(eighths) * tau / 8.0)
   stress = match condition {
     :calm | :blind => 0.0
@@ -386,7 +367,7 @@ fn mark_as_seen(
 test "on any terminal, a mark tells how an animal is, which way it faces and if it's a calf" {
   palette = each(ColorSupport.all)
   (in_the_open, by_wing) = (field.at(20.0, 21.0), field.at(53.0, 15.0))
-  var seen = List<(Char, Style)>()
+  var seen = List<Mark>()
   for condition in Condition.all {
     for (kind, turn) in [(Kind.steer, 1), (Kind.calf(1), 2)] {
       for point in 0..8 / turn {
@@ -396,8 +377,9 @@ test "on any terminal, a mark tells how an animal is, which way it faces and if 
 
         for mark in marks {
           expect not seen.has(mark)
-          expect is_one_of(mark.0, pointing[point * turn]) and is_calf(mark.0) == (kind is :calf(_))
-          expect tui.display_width("{mark.0}") == 1
+          expect is_one_of(mark.glyph, pointing[point * turn])
+            and is_calf(mark.glyph) == (kind is :calf(_))
+          expect tui.display_width("{mark.glyph}") == 1
         }
 
         seen.extend(marks)
@@ -432,7 +414,7 @@ test "with 16 colors, no animal stands on its own hue, anywhere or at any hour" 
 
     cells = cells_of(as_shown(frame, :ansi16)).join([])
     expect cells.size == ground.columns * ground.rows
-    for (glyph, style) in cells {
+    for Mark { glyph, style } in cells {
       expect glyph == '→' and hue(style.color) != hue(style.background)
     }
   }
@@ -455,7 +437,7 @@ test "water and brush fill their own cells, with marks that nothing else has, on
   var drive = Drive.new(1, paddock)
   drive.riders[0].stretch_beat(8, 0)
   for y, row in cells_of(as_shown(drawn(drive, 80, 42, palette), palette)) {
-    for x, (glyph, style) in row {
+    for x, Mark { glyph, style } in row {
       expect (glyph == '≈') == (paddock is :lagoon and 46 <= x < 50 and 16 <= y < 26)
       expect (glyph == '#') == (paddock is :thicket and 46 <= x < 52 and 18 <= y < 28)
       if glyph is '≈' | '#' {
@@ -481,19 +463,19 @@ test "water and brush hide no rider, post or beat" {
   drive.riders[1].stretch_beat(0, 4)
   drive.riders[0].move_post(46, 12)
   for _ in 0..90 { drive.riders[0].tick() }
-  frame = drawn(drive, 80, 42)
-  expect [21.0, 23.0, 25.0].map(y => glyph_at(frame, field.at(47.0, y))) == ['●', '·', '○']
-  expect glyph_at(frame, field.at(49.0, 19.0)) == '1'
+  cells = cells_of(drawn(drive, 80, 42))
+  expect [21, 23, 25].map(y => cells[y][47].glyph) == ['●', '·', '○']
+  expect cells[19][49].glyph == '1'
 }
 
 test "water and brush hide no animal that shares a cell with them" {
   var drive = Drive.new(1, each(Paddock.lagoon, Paddock.thicket))
   ground = Ground { columns: 21, rows: 7, lateness: 0.0, chosen_riders: [], fences: drive.fences }
-  cells = drive.herd.cattle.map(animal => ground.cell_of(animal.spot))
-  expect cells.any(cell => ground.obstacle_at(cell) is not none)
+  occupied = drive.herd.cattle.map(animal => ground.cell_of(animal.spot))
+  expect occupied.any(cell => ground.obstacle_at(cell) is not none)
 
-  glyphs = drawn(drive, 21, 7).text().lines().map(line => line.char_list())
-  expect cells.all(cell => is_animal(glyphs[cell.row][cell.column]))
+  cells = cells_of(drawn(drive, 21, 7))
+  expect occupied.all(cell => is_animal(cells[cell.row][cell.column].glyph))
 }
 
 test "no cow is marked as seeking her calf while the whole herd circles" {
@@ -526,14 +508,12 @@ test "as a herd is upset and settles, each mark is true of an animal in its cell
     if second == 15 { drive.riders[1].move_post(-28, 0) }
     for _ in 0..10 { drive.tick() }
 
-    frame = drawn(drive, 80, 21)
-    styles = styles_of(frame)
-    for row, text in frame.text().lines() {
-      for column, glyph in text.char_list() {
+    for row, marks in cells_of(drawn(drive, 80, 21)) {
+      for column, Mark { glyph, style } in marks {
         if not is_animal(glyph) { continue }
         expect drive.herd.cattle.any(animal => {
           ground.cell_of(animal.spot) == Cell { column, row }
-            and is_true_of(animal, glyph, styles[row][column].color, drive.fences)
+            and is_true_of(animal, glyph, style.color, drive.fences)
         })
       }
     }

@@ -9,10 +9,17 @@ pub fn as_shown(frame: Frame, palette: ColorSupport) -> Frame {
   terminal.frame(0)
 }
 
-// Returns each cell's glyph and style, by row and then by column.
-pub fn cells_of(frame: Frame) -> List<List<(Char, Style)>> {
-  frame.runs()
-    .map(row => row.flat_map(run => run.text.char_list().map(glyph => (glyph, run.style))))
+pub data Mark { glyph: Char, style: Style }
+
+// Returns what's in each cell, by row and then by column.
+pub fn cells_of(frame: Frame) -> List<List<Mark>> {
+  frame.runs().map(runs => {
+    var row = runs.flat_map(run => run.text.chars.map(glyph => Mark { glyph, style: run.style }))
+
+    // A row's runs leave off the blanks at its end.
+    row.grow_to(frame.columns, Mark { glyph: ' ', style: Style {} })
+    row
+  })
 }
 
 const hues: [Color; 8] = [:black, :red, :green, :yellow, :blue, :magenta, :cyan, :white]

@@ -17,7 +17,7 @@ fn is_open_ground(glyph: Char) -> Bool { glyph is ' ' | ',' | '\'' | '"' }
 // Returns the field's cells in one column, from north to south.
 fn Player.field_column(edit self, x: Int) -> List<Char> {
   frame = @frame()
-  cells_of(frame)[1..frame.rows - 2].map(row => row[x * frame.columns / 80].0)
+  cells_of(frame)[1..frame.rows - 2].map(row => row[x * frame.columns / 80].glyph)
 }
 
 // Returns how many rows there are between a wing's number and its own edge of the field. They have
