@@ -4,6 +4,7 @@ import extra/tui { Run, Style }
 import ./app { App, random_herd }
 import ./drive { Ending }
 import ./herd { head_count }
+import ./lighting
 import ./paddock { Obstacle, Paddock }
 import ./picture
 import ./score { Percent }
@@ -157,7 +158,7 @@ fn symbol(glyph: Str, style: Style, meaning: Str) {
 }
 
 fn ground(obstacle: Obstacle, meaning: Str) {
-  texture = picture.texture(obstacle)
+  texture = lighting.texture(obstacle)
   symbol(texture.glyph.repeat(2), Style { color: texture.color }, meaning)
 }
 

@@ -1,6 +1,7 @@
 import ./animal { Kind }
 import ./cattle { steer_at }
 import ./drive { set_down }
+import ./fences { Fences }
 import ./paddock { Paddock }
 import ./terminals { Mark, as_shown, cells_of, hue, is_green }
 import ./wings { any_fences, tip_places }
@@ -9,6 +10,22 @@ fn drawn(drive: Drive, columns: Int, rows: Int, palette: ColorSupport = :true_co
   var frame = Frame.new((columns, rows))
   draw(edit frame, drive, [:cruz], palette)
   frame
+}
+
+// For tests that draw just a part of the picture. `second` is how far into the day it is.
+fn painter_for(
+  columns: Int,
+  rows: Int,
+  chosen_riders: [Spot] = [],
+  paddock: Paddock = :home,
+  palette: ColorSupport = :true_color,
+  second: Int = 0,
+) -> Painter {
+  Painter {
+    layout: Layout { columns, rows, fences: Fences.new(paddock) },
+    lighting: Lighting { palette, lateness: F64(second) / 300.0 },
+    chosen_riders,
+  }
 }
 
 test "the fence has one gap, and the riders, wings and cattle are all in the picture" {
@@ -26,7 +43,7 @@ test "the fence has one gap, and the riders, wings and cattle are all in the pic
 }
 
 test "an animal is drawn the way it faces, and marked if the rider is in its blind spot" {
-  ground = Ground { columns: 2, rows: 1, lateness: 0.0, chosen_riders: [field.at(5.0, 5.0)] }
+  painter = painter_for(2, 1, [field.at(5.0, 5.0)])
   (degrees, glyph, color) = each(
     (0.0, '⇨', unaware_color),
     (90.0, '↓', calm_color),
@@ -35,17 +52,16 @@ test "an animal is drawn the way it faces, and marked if the rider is in its bli
   )
   var frame = Frame.new((2, 1))
   heading = field.direction(F64(degrees).to_radians())
-  ground.draw_animal(edit frame, steer_at(field.at(10.0, 5.0), heading))
+  painter.draw_animal(edit frame, steer_at(field.at(10.0, 5.0), heading))
   mark = cells_of(frame)[0][0]
   expect mark.glyph == glyph and mark.style.color == color
 }
 
 test "an animal is marked if the thicket hides the rider from it" {
   (paddock, look) = each((Paddock.lagoon, Look.calm), (Paddock.thicket, Look.unaware))
-  chosen_riders: List<Spot> = [field.at(each(45.0, 51.0), 23.0)]
-  ground = Ground { columns: 2, rows: 1, lateness: 0.0, chosen_riders, fences: Fences.new(paddock) }
+  painter = painter_for(2, 1, [field.at(each(45.0, 51.0), 23.0)], paddock)
   steer = steer_at(field.at(53.0, 23.0), field.direction(tau / 2.0))
-  expect ground.look_of(steer) == look
+  expect painter.look_of(steer) == look
 }
 
 // On a frame of 80 by 42, each cell is one meter square.
@@ -61,11 +77,11 @@ test "a rider and his ring are drawn where he is, and not at his post" {
 }
 
 test "an uneasy or circling animal has its own color" {
-  ground = Ground { columns: 2, rows: 1, lateness: 0.0, chosen_riders: [] }
+  painter = painter_for(2, 1)
   (stress, color) = each((0.1, calm_color), (0.4, uneasy_color), (0.8, circling_color))
   var frame = Frame.new((2, 1))
   animal = Animal { ..steer_at(field.at(10.0, 5.0)), stress }
-  ground.draw_animal(edit frame, animal)
+  painter.draw_animal(edit frame, animal)
   expect cells_of(frame)[0][0].style.color == color
 }
 
@@ -141,15 +157,15 @@ fn Drive.run_wings_out(edit self, north: Spread, south: Spread) {
 // The tip of each wing shows an animal, in reverse, if there's one in its cell, and else a number.
 // Returns the wings that have an animal there.
 fn check_wing_tips(drive: Drive, columns: Columns, rows: Rows) -> List<Wing> {
-  ground = Ground { columns, rows, lateness: 0.0, chosen_riders: [], fences: drive.fences }
+  layout = Layout { columns, rows, fences: drive.fences }
   cells = cells_of(drawn(drive, columns, rows))
   var occupied = List<Wing>()
   for wing in Wing.all {
-    tip = ground.tip_cell(wing)
-    if drive.riders.any(rider => ground.cell_of(rider.spot) == tip) { continue }
+    tip = layout.tip_cell(wing)
+    if drive.riders.any(rider => layout.cell_of(rider.spot) == tip) { continue }
 
     Mark { glyph, style } = cells[tip.row][tip.column]
-    if drive.herd.cattle.any(animal => ground.cell_of(animal.spot) == tip) {
+    if drive.herd.cattle.any(animal => layout.cell_of(animal.spot) == tip) {
       expect is_animal(glyph) and style.reverse
       occupied.push(wing)
     } else {
@@ -173,10 +189,10 @@ test "only a rider's number can hide an animal that's still to be driven" (
   drive.riders[1].move_post(20, 0)
   drive.riders[1].stretch_beat(12, 6)
 
-  ground = Ground { columns, rows, lateness: 0.0, chosen_riders: [] }
+  layout = Layout { columns, rows, fences: drive.fences }
   cells = cells_of(drawn(drive, columns, rows))
   for animal in drive.herd.cattle {
-    cell = ground.cell_of(animal.spot)
+    cell = layout.cell_of(animal.spot)
     glyph = cells[cell.row][cell.column].glyph
     expect is_animal(glyph) or glyph is '1'..='3'
   }
@@ -291,10 +307,10 @@ test "the ring around a rider shows on a terminal with 16 colors" {
 type Second = Int where 0 <= it <= 300
 
 // Returns what a player can make out in each cell of the grass: its color, and any mark on it.
-fn Ground.grass_as_seen(self) -> List<List<(Color, Char)>> {
-  var frame = Frame.new((@columns, @rows))
+fn Painter.grass_as_seen(self) -> List<List<(Color, Char)>> {
+  var frame = Frame.new((@layout.columns, @layout.rows))
   @draw_grass(edit frame)
-  cells_of(as_shown(frame, @palette)).map(row => row.map(mark => {
+  cells_of(as_shown(frame, @lighting.palette)).map(row => row.map(mark => {
     Style { color, background, .. } = mark.style
     is_legible = color != background or color is :usual
     (background, if is_legible { mark.glyph } else { ' ' })
@@ -309,21 +325,13 @@ test "the whole edge of a ring shows, on any terminal and at any hour" (
   rows: Rows,
   paddock: Paddock,
 ) {
-  bare = Ground {
-    columns,
-    rows,
-    lateness: F64(second) / 300.0,
-    chosen_riders: [],
-    fences: Fences.new(paddock),
-    palette,
-  }
-
+  bare = painter_for(columns, rows, [], paddock, palette, second)
   without_ring = bare.grass_as_seen()
-  with_ring = Ground { ..bare, chosen_riders: [rider] }.grass_as_seen()
+  with_ring = Painter { ..bare, chosen_riders: [rider] }.grass_as_seen()
   is_near = List.filled_by(rows, row => {
     List.filled_by(
       columns,
-      column => rider.distance_to(bare.middle_of(Cell { column, row })) < 11.0,
+      column => rider.distance_to(bare.layout.middle_of(Cell { column, row })) < 11.0,
     )
   })
 
@@ -357,10 +365,10 @@ fn mark_as_seen(
   }
 
   rider = spot.moved(heading * if condition is :blind { -5.0 } else { 5.0 })
-  ground = Ground { columns: 20, rows: 7, lateness: 0.0, chosen_riders: [rider], palette }
+  painter = painter_for(20, 7, [rider], palette: palette)
   var frame = Frame.new((20, 7))
-  ground.draw_animal(edit frame, Animal { id: 0, spot, heading, stress, kind })
-  cell = ground.cell_of(spot)
+  painter.draw_animal(edit frame, Animal { id: 0, spot, heading, stress, kind })
+  cell = painter.layout.cell_of(spot)
   cells_of(as_shown(frame, palette))[cell.row][cell.column]
 }
 
@@ -389,31 +397,24 @@ test "on any terminal, a mark tells how an animal is, which way it faces and if 
 }
 
 // A small field, with ground in and out of a ring on each side of the fence.
-fn ground_at(second: Int, palette: ColorSupport, paddock: Paddock) -> Ground {
-  Ground {
-    columns: 8,
-    rows: 3,
-    lateness: F64(second) / 300.0,
-    chosen_riders: [field.at(52.0, 21.0)],
-    fences: Fences.new(paddock),
-    palette,
-  }
+fn small_painter(second: Int, palette: ColorSupport, paddock: Paddock) -> Painter {
+  painter_for(8, 3, [field.at(52.0, 21.0)], paddock, palette, second)
 }
 
 test "with 16 colors, no animal stands on its own hue, anywhere or at any hour" {
   color = each(calm_color, unaware_color, uneasy_color, circling_color, searching_color)
   paddock = each(Paddock.all)
   for second in 0..=300 {
-    ground = ground_at(second, :ansi16, paddock)
-    var frame = Frame.new((ground.columns, ground.rows))
+    painter = small_painter(second, :ansi16, paddock)
+    var frame = Frame.new((painter.layout.columns, painter.layout.rows))
     for y in 0..42 by 14 {
       for x in 0..80 by 6 {
-        ground.mark_animal(edit frame, field.at(F64(x), F64(y)), "→", Style { color })
+        painter.mark_animal(edit frame, field.at(F64(x), F64(y)), "→", Style { color })
       }
     }
 
     cells = cells_of(as_shown(frame, :ansi16)).join([])
-    expect cells.size == ground.columns * ground.rows
+    expect cells.size == painter.layout.columns * painter.layout.rows
     for Mark { glyph, style } in cells {
       expect glyph == '→' and hue(style.color) != hue(style.background)
     }
@@ -423,10 +424,10 @@ test "with 16 colors, no animal stands on its own hue, anywhere or at any hour" 
 test "with 256 colors, just the pasture is green, all day and in a ring too" {
   paddock = each(Paddock.all)
   for second in 0..=300 {
-    ground = ground_at(second, :ansi256, paddock)
-    for row in ground.grass_as_seen() {
+    painter = small_painter(second, :ansi256, paddock)
+    for row in painter.grass_as_seen() {
       for column, (background, _) in row {
-        expect is_green(background) == (column >= ground.fence_column())
+        expect is_green(background) == (column >= painter.layout.fence_column())
       }
     }
   }
@@ -452,8 +453,8 @@ test "a wing that passes close by water or brush isn't drawn across it" {
   var fences = Fences.new(paddock)
   for tip in tip_places(paddock, wing) {
     fences.move_tip(wing, tip, [])
-    ground = Ground { columns: 80, rows: 21, lateness: 0.0, chosen_riders: [], fences }
-    expect ground.wing_cells(wing).all(cell => ground.obstacle_at(cell) is none)
+    layout = Layout { columns: 80, rows: 21, fences }
+    expect layout.wing_cells(wing).all(cell => layout.obstacle_at(cell) is none)
   }
 }
 
@@ -470,9 +471,9 @@ test "water and brush hide no rider, post or beat" {
 
 test "water and brush hide no animal that shares a cell with them" {
   var drive = Drive.new(1, each(Paddock.lagoon, Paddock.thicket))
-  ground = Ground { columns: 21, rows: 7, lateness: 0.0, chosen_riders: [], fences: drive.fences }
-  occupied = drive.herd.cattle.map(animal => ground.cell_of(animal.spot))
-  expect occupied.any(cell => ground.obstacle_at(cell) is not none)
+  layout = Layout { columns: 21, rows: 7, fences: drive.fences }
+  occupied = drive.herd.cattle.map(animal => layout.cell_of(animal.spot))
+  expect occupied.any(cell => layout.obstacle_at(cell) is not none)
 
   cells = cells_of(drawn(drive, 21, 7))
   expect occupied.all(cell => is_animal(cells[cell.row][cell.column].glyph))
@@ -502,7 +503,7 @@ fn is_true_of(animal: Animal, glyph: Char, color: Color, fences: Fences) -> Bool
 test "as a herd is upset and settles, each mark is true of an animal in its cell" {
   set_time_limit(120s)
   var drive = Drive.new(each(2, 3))
-  ground = Ground { columns: 80, rows: 21, lateness: 0.0, chosen_riders: [] }
+  layout = Layout { columns: 80, rows: 21, fences: drive.fences }
   for second in 0..45 {
     if second == 0 { drive.riders[1].move_post(28, 0) }
     if second == 15 { drive.riders[1].move_post(-28, 0) }
@@ -512,7 +513,7 @@ test "as a herd is upset and settles, each mark is true of an animal in its cell
       for column, Mark { glyph, style } in marks {
         if not is_animal(glyph) { continue }
         expect drive.herd.cattle.any(animal => {
-          ground.cell_of(animal.spot) == Cell { column, row }
+          layout.cell_of(animal.spot) == Cell { column, row }
             and is_true_of(animal, glyph, style.color, drive.fences)
         })
       }
