@@ -145,6 +145,7 @@ pub proof fn finishing_sooner_scores_more(sooner: Drive, later: Drive) {
   claim sooner.score() > later.score()
 }
 
+// A whole herd that's brought through, even at dusk, beats any day that's 13 points less calm.
 pub proof fn calm_work_beats_rough_work(calm: Drive, rough: Drive) {
   require calm.ending() == :all_through and calm.calm() >= rough.calm() + 13
 

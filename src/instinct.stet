@@ -54,6 +54,7 @@ pub spec fn is_move_by_sight(
     and identical(moved, next(animal, seen_riders, seen_cattle, fences, whim))
 }
 
+// So any two fields that differ only in what an animal can't see move it in the same way.
 pub proof fn only_what_is_seen_counts(
   animal: Animal,
   riders: [Spot],
@@ -71,45 +72,6 @@ pub proof fn only_what_is_seen_counts(
   prove identical(
     animal.look(riders, cattle, fences.paddock),
     animal.look(seen_riders, seen_cattle, fences.paddock),
-  )
-}
-
-pub proof fn an_unseen_rider_changes_nothing(
-  animal: Animal,
-  before: [Spot],
-  unseen: Spot,
-  after: [Spot],
-  cattle: [Animal],
-  fences: Fences,
-  whim: F64,
-) {
-  require not animal.can_see(unseen, fences.paddock)
-  require before.size + after.size < Size.max_items()
-
-  claim if next(animal, before + [unseen] + after, cattle, fences, whim) returns moved {
-    identical(moved, next(animal, before + after, cattle, fences, whim))
-  }
-}
-
-pub proof fn an_unseen_animal_changes_nothing(
-  animal: Animal,
-  riders: [Spot],
-  before: [Animal],
-  unseen: Animal,
-  after: [Animal],
-  fences: Fences,
-  whim: F64,
-) {
-  require not animal.can_see(unseen.spot, fences.paddock)
-  require before.size + after.size < Size.max_items()
-
-  claim if next(animal, riders, before + [unseen] + after, fences, whim) returns moved {
-    identical(moved, next(animal, riders, before + after, fences, whim))
-  }
-
-  prove identical(
-    animal.look(riders, before + [unseen] + after, fences.paddock),
-    animal.look(riders, before + after, fences.paddock),
   )
 }
 
