@@ -1,6 +1,6 @@
 // What an animal does about what it sees. Each instinct gives an urge, which is a velocity in
-// meters a second. An animal usually follows their sum, but one urge takes over while it's circling
-// or turning back, or is a cow who's free to seek her calf. `decide` chooses among those.
+// meters a second. An animal usually follows their sum, but circling, turning back and a cow's
+// search for her calf can each take over. `decide` says when.
 import ./animal { Animal, Sight, Turn, unseen_cattle_are_not_noticed }
 import ./fences { Fences }
 import ./field { Spot, Vector, direction, meter, middle_of, tick_seconds }
@@ -54,7 +54,7 @@ pub spec fn is_move_by_sight(
     and identical(moved, next(animal, seen_riders, seen_cattle, fences, whim))
 }
 
-// So any two fields that differ only in what an animal can't see move it in the same way.
+// It follows that two fields that differ only in what an animal can't see move it in the same way.
 pub proof fn only_what_is_seen_counts(
   animal: Animal,
   riders: [Spot],

@@ -32,10 +32,10 @@ test "a rider behind the shoulder sends an animal forward" {
 }
 
 test "a rider ahead of the shoulder turns an animal back" {
-  cow = Animal { ..steer_at(at(25.0, 20.0)), speed: each(0.0, 1.0) }
-  rider = beside(cow, each(5.0, 8.0, 10.0), each(0, 30, 60, 88) * each(-1, 1))
-  moved = after_ticks(25, cow, [rider], [])
-  expect moved.spot.x < cow.spot.x and moved.heading.x < -0.5
+  steer = Animal { ..steer_at(at(25.0, 20.0)), speed: each(0.0, 1.0) }
+  rider = beside(steer, each(5.0, 8.0, 10.0), each(0, 30, 60, 88) * each(-1, 1))
+  moved = after_ticks(25, steer, [rider], [])
+  expect moved.spot.x < steer.spot.x and moved.heading.x < -0.5
 }
 
 type Degrees = Int where 0 <= it < 360
@@ -251,10 +251,11 @@ test "the pressure of two riders adds up" {
 }
 
 test "a circling animal can't be steered" {
-  cow = Animal { ..steer_at(at(25.0, 20.0)), stress: 1.0, pivot: at(25.0, 24.0) }
-  rider = beside(cow, 8.0, each(0, 60, 120, -120))
-  circled = after_ticks(20, cow, [], []).spot
-  expect circled.distance_to(cow.spot) > 1.0 and after_ticks(20, cow, [rider], []).spot == circled
+  steer = Animal { ..steer_at(at(25.0, 20.0)), stress: 1.0, pivot: at(25.0, 24.0) }
+  rider = beside(steer, 8.0, each(0, 60, 120, -120))
+  circled = after_ticks(20, steer, [], []).spot
+  expect circled.distance_to(steer.spot) > 1.0
+    and after_ticks(20, steer, [rider], []).spot == circled
 }
 
 test "a circling cow doesn't seek her calf until she settles" {
