@@ -14,9 +14,9 @@ Each holds in every paddock, unless it names some.
    To stall is to stay within half a meter of one spot for 15 seconds, while she's calm, no rider is
    within 11 m, her calf is over 5 m off, and no wing pens one from the other.
 6. Too much pressure makes the herd circle, and calm work scores better than rough work.
-7. The herd doesn't get through by itself, but careful work by the keys alone can bring all two
-   hundred through before dusk, for 1,800 points or more. In Corner, Lagoon and Thicket, README's
-   opening, with `0` nudged east every 12 seconds without looking, scores under 1,000.
+7. The whole herd can be brought through before dusk, and it doesn't get there by itself. In Corner,
+   Lagoon and Thicket, careful work by the keys alone can do that for 1,800 points or more, and
+   README's opening, with `0` nudged east every 12 seconds without looking, scores under 1,000.
 8. Moving a post never changes the shape that its beat has wherever there's room for it. A rider and
    his beat stay in the near paddock, and a beat reaches at most 14 m along each axis.
 9. A wing that's been put back stands exactly as it did when the day began. `x` on a wing leaves the
